@@ -1,0 +1,35 @@
+// Who may do what. Handlers look inside rows only through these functions, and don't test the
+// caller themselves.
+//
+// A reviewer may do anything with their own reviews, and nothing with anyone else's.
+
+import server/http
+import server/private_rows { Private, Reader }
+import server/saved_state { Tx }
+
+// Who is asking. The field is private, so that handlers can't test a role or read a row themselves.
+pub check Viewer { reader: Reader }
+
+pub fn viewer_for(caller: http.SignedIn<Text>) -> Viewer {
+  claim result.reader.owner == caller.id
+
+  Viewer { reader: private_rows.read_as(caller.id) }
+}
+
+// Who a change is for, which a handler can't set. Use this inside a change, so that a proof of the
+// rules knows it too.
+pub fn writer_for(tx: Tx) -> Viewer {
+  claim result.reader.owner == tx.user_id
+
+  Viewer { reader: private_rows.read_as(tx.user_id) }
+}
+
+// The reviewer whose rows the viewer works with. Every key begins with their id.
+pub fn Viewer.reviewer(self) -> Str { @reader.owner }
+
+// Returns none if the row is someone else's.
+pub fn Viewer.read<T>(self, stored: Private<T>) -> read T? {
+  claim if result is not none { stored.owner == @reader.owner }
+
+  stored.read(@reader)
+}
