@@ -1,0 +1,136 @@
+// Replays one symbol's messages under a set of rules. Nothing here uses a port, so the same
+// messages and rules always give the same result.
+import ./auction { BasisPoints, Collar, Price }
+import ./book { Book, Order }
+import ./phases { Phase, Transitions }
+import ./verdicts { Print, Verdict }
+
+pub data Rules { transitions: Transitions, collar: BasisPoints }
+
+// Only a message that enters the uncross has a print.
+pub type Action = set_reference(Price) | place(Order) | cancel(Text) | enter(Phase, Print?)
+
+// `text` is the message as it was written, on that line of the session's file.
+pub data Message { line: Size, text: Text, action: Action }
+
+// Why a message was rejected and changed nothing.
+pub type Refusal = undeclared(Phase) | no_reference | duplicate_order | order_not_open
+
+pub type Outcome = reference_set(Price) | moved | uncrossed(Verdict) | refused(Refusal)
+
+// A message that the report shows, which is any but an accepted order or cancel. `from` and `to`
+// are the symbol's state before and after it.
+pub data Event { line: Size, text: Text, from: Phase, to: Phase, outcome: Outcome }
+
+pub data Replayed { events: List<Event>, last_phase: Phase, continuous_volume: Size }
+
+pub fn Event.is_rejection(self) -> Bool {
+  match @outcome {
+    :reference_set(_) | :moved => false
+    :uncrossed(verdict) => verdict.misprint is not none
+    :refused(_) => true
+  }
+}
+
+// The state that these events leave a symbol in.
+spec fn phase_after(events: [Event]) -> Phase {
+  if events.size == 0 { :pre_open } else { events[events.size - 1].to }
+}
+
+spec fn is_lawful_history(transitions: Transitions, events: [Event]) -> Bool {
+  every i in 0..events.size {
+    events[i].from == (if i == 0 { Phase.pre_open } else { events[i - 1].to })
+      and (events[i].from == events[i].to or transitions.allows(events[i].from, events[i].to))
+      and if events[i].outcome is :uncrossed(_) { events[i].to == :uncross }
+  }
+}
+
+pub fn replay(rules: Rules, messages: [Message]) -> Replayed {
+  claim is_lawful_history(rules.transitions, result.events)
+  claim result.last_phase == phase_after(result.events)
+  claim every trading in 0..result.events.size {
+    every later in trading..result.events.size {
+      if result.events[trading].to == :continuous and result.events[later].to == :uncross {
+        any between in trading..later { result.events[between].to is :halt | :pre_open }
+      }
+    }
+  }
+
+  var market = Market {}, events = List<Event>()
+  for message in messages {
+    invariant is_lawful_history(rules.transitions, events) and market.phase == phase_after(events)
+
+    from = market.phase
+    outcome = market.apply(rules, message.action) else continue
+    events.push(Event { line: message.line, text: message.text, from, to: market.phase, outcome })
+  }
+
+  spec path = events.map(event => event.to)
+  prove every trading in 0..events.size {
+    every later in trading..events.size {
+      if events[trading].to == :continuous and events[later].to == :uncross {
+        any between in trading..later { events[between].to is :halt | :pre_open }
+      }
+    }
+  } by {
+    phases.no_uncross_without_a_call(rules.transitions, path, trading, later)
+  }
+
+  Replayed { events, last_phase: market.phase, continuous_volume: market.continuous_volume }
+}
+
+type Market {
+  phase: Phase = :pre_open,
+  reference: Price? = none,
+  book: Book = Book(),
+  continuous_volume: Size = 0,
+}
+
+// Returns none for an order or a cancel that's accepted.
+fn Market.apply(edit self, rules: Rules, action: Action) -> Outcome? {
+  claim if action is not :enter(_, _) { @phase == old @phase } else { result is not none }
+
+  match action {
+    :set_reference(price) => {
+      @reference = price
+      :reference_set(price)
+    }
+    :place(order) => {
+      if not @book.add(order) { return :refused(:duplicate_order) }
+      @trade_if_continuous()
+      none
+    }
+    :cancel(id) => if @book.cancel(id) { none } else { :refused(:order_not_open) }
+    :enter(phase, print) => @enter(rules, phase, print)
+  }
+}
+
+fn Market.enter(edit self, rules: Rules, phase: Phase, print: Print?) -> Outcome {
+  spec is_declared = rules.transitions.allows(old @phase, phase)
+  claim (result is :refused(_))
+    == (not is_declared or (phase == :uncross and old @reference is none))
+  claim if result is :refused(_) { identical(self, old self) } else { @phase == phase }
+  claim (result is :uncrossed(_)) == (phase == :uncross and result is not :refused(_))
+  claim if result is :uncrossed(verdict) {
+    old @reference is some(reference)
+      and verdict
+        == verdicts.judge((old @book).depth(), Collar { reference, width: rules.collar }, print)
+  }
+
+  if not rules.transitions.allows(@phase, phase) { return :refused(:undeclared(phase)) }
+  if phase != :uncross {
+    @phase = phase
+    @trade_if_continuous()
+    return :moved
+  }
+
+  reference = @reference else return :refused(:no_reference)
+  verdict = verdicts.judge(@book.depth(), Collar { reference, width: rules.collar }, print)
+  @book.execute(verdict.chosen.volume())
+  @phase = :uncross
+  :uncrossed(verdict)
+}
+
+fn Market.trade_if_continuous(edit self) {
+  if @phase == :continuous { @continuous_volume += @book.trade() }
+}

@@ -1,0 +1,108 @@
+import ./auction { Cross }
+
+fn standard_rules() -> Rules {
+  Rules { transitions: Transitions.parse(phases.standard_transitions), collar: 1_000 }
+}
+
+fn numbered(actions: [Action]) -> List<Message> {
+  List.filled_by(actions.size, i => Message { line: i + 1, text: "", action: actions[i] })
+}
+
+fn run(actions: [Action]) -> Replayed { replay(standard_rules(), numbered(actions)) }
+
+fn buy(id: Str, limit: Price?, quantity: auction.Quantity) -> Action {
+  :place(Order { id, side: :buy, limit, quantity })
+}
+
+fn sell(id: Str, limit: Price?, quantity: auction.Quantity) -> Action {
+  :place(Order { id, side: :sell, limit, quantity })
+}
+
+fn go(phase: Phase) -> Action { :enter(phase, none) }
+
+fn Replayed.crosses(self) -> List<Cross> {
+  @events.filter_map(event => if event.outcome is :uncrossed(verdict) {
+    verdict.chosen
+  } else {
+    none
+  })
+}
+
+fn Replayed.rejected_lines(self) -> List<Size> {
+  @events.filter(event => event.is_rejection()).map(event => event.line)
+}
+
+test "a day opens, trades, halts and reopens with what was left in the book" {
+  day = run([
+    :set_reference(100),
+    buy("a", 101, 30),
+    sell("b", 101, 10),
+    go(:uncross),
+    go(:continuous),
+    sell("c", 100, 5),
+    go(:halt),
+    sell("d", none, 40),
+    go(:imbalance),
+    go(:uncross),
+    go(:continuous),
+  ])
+
+  expect day.crosses()
+    == [Cross { price: 101, demand: 30, supply: 10 }, Cross { price: 100, demand: 15, supply: 40 }]
+  expect day.rejected_lines() == [] and day.last_phase == :continuous and day.continuous_volume == 5
+}
+
+test "an undeclared transition is rejected, and the symbol stays where it was" {
+  day = run([
+    :set_reference(100),
+    go(:uncross),
+    go(:continuous),
+    go(:uncross),
+    go(:halt),
+    go(:halt),
+  ])
+  expect day.rejected_lines() == [4, 6]
+  expect day.events[3] == Event {
+    line: 4,
+    text: "",
+    from: :continuous,
+    to: :continuous,
+    outcome: :refused(:undeclared(:uncross)),
+  }
+}
+
+test "there's no uncross without a reference price" {
+  day = run([go(:uncross)])
+  expect day.events[0].outcome == :refused(:no_reference) and day.last_phase == :pre_open
+}
+
+test "after a rejected price, the replay goes on from the one that the rules choose" {
+  day = run([
+    :set_reference(100),
+    buy("a", 105, 10),
+    sell("b", 95, 10),
+    :enter(:uncross, Print { price: 120 }),
+    go(:continuous),
+  ])
+
+  expect day.rejected_lines() == [4] and day.last_phase == :continuous
+  expect day.crosses() == [Cross { price: 100, demand: 10, supply: 10 }]
+    and day.continuous_volume == 0
+}
+
+test "orders that cross only outside the collar match once trading is continuous" {
+  day = run([
+    :set_reference(100),
+    buy("a", 130, 10),
+    sell("b", 120, 10),
+    go(:uncross),
+    go(:continuous),
+  ])
+  expect day.crosses()[0].volume() == 0 and day.continuous_volume == 10
+}
+
+test "a repeated id, or a cancel of an order that isn't open, is rejected" {
+  day = run([buy("a", 100, 1), sell("a", 100, 1), :cancel("a"), :cancel("a")])
+  expect day.events.map(event => event.outcome)
+    == [Outcome.refused(:duplicate_order), Outcome.refused(:order_not_open)]
+}
