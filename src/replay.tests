@@ -1,4 +1,6 @@
+import random
 import ./auction { Cross }
+import ./slow_model { Model }
 
 fn standard_rules() -> Rules {
   Rules { transitions: Transitions.parse(phases.standard_transitions), collar: 1_000 }
@@ -105,4 +107,45 @@ test "a repeated id, or a cancel of an order that isn't open, is rejected" {
   day = run([buy("a", 100, 1), sell("a", 100, 1), :cancel("a"), :cancel("a")])
   expect day.events.map(event => event.outcome)
     == [Outcome.refused(:duplicate_order), Outcome.refused(:order_not_open)]
+}
+
+// Prices and ids are few, so that ties, repeats and correct prints are common.
+fn random_action(edit rng: random.Rng) -> Action {
+  (id, price, quantity) = ("{rng.below(30)}", 16 + rng.below(9), 1 + rng.below(4))
+  limit: Price? = if rng.below(8) == 0 { none } else { price }
+  match rng.below(16) {
+    0 => :set_reference(price)
+    1 => :cancel(id)
+    2 => :enter(:uncross, Print {
+      price,
+      volume: if rng.below(2) == 0 { none } else { rng.below(6) },
+    })
+    3..=5 => go(Phase.all[rng.below(Phase.all.size)])
+    6..=10 => buy(id, limit, quantity)
+    else => sell(id, limit, quantity)
+  }
+}
+
+test "a replay agrees with the slow model, under any rules" (
+  seed: u64,
+  collar: BasisPoints,
+  proposed: List<phases.Move>,
+) {
+  transitions = Transitions.of(
+    standard_rules().transitions.moves + proposed.first_items(2)
+  ) catch _ {
+    standard_rules().transitions
+  }
+
+  var rng = random.new(seed), model = Model { moves: transitions.moves, collar }
+  actions = List.filled_by(200, _ => random_action(edit rng))
+  var rejected = List<Size>()
+  for i, action in actions {
+    if not model.accepts(action) { rejected.push(i + 1) }
+  }
+
+  day = replay(Rules { transitions, collar }, numbered(actions))
+  expect day.rejected_lines() == rejected
+  expect day.crosses().map(cross => (Int(cross.price), Int(cross.volume()))) == model.uncrosses
+  expect day.last_phase == model.phase and day.continuous_volume == model.continuous_volume
 }
