@@ -1,0 +1,71 @@
+const header = "symbol,type,order,price,quantity\n"
+
+fn problem_in(file: [u8], limits: Limits = Limits {}) -> Text {
+  _ = read_session(file, 0.01, limits) catch e { return e.public_message() }
+  ""
+}
+
+fn action_of(row: Str) -> Action { read_session(header + row, 0.01).values()[0][0].action }
+
+expect action_of("A,buy,o1,10.05,7")
+  == :place(Order { id: "o1", side: :buy, limit: 1005, quantity: 7 })
+
+expect action_of("A, sell ,o1,,7")
+  == :place(Order { id: "o1", side: :sell, limit: none, quantity: 7 })
+
+expect action_of("A,cancel,o1,,") == :cancel("o1")
+expect action_of("A,reference,,10,") == :set_reference(1000)
+expect action_of("A,halt,,,") == :enter(:halt, none)
+expect action_of("A,uncross,,,") == :enter(:uncross, none)
+expect action_of("A,uncross,,10,") == :enter(:uncross, Print { price: 1000 })
+expect action_of("A,uncross,,10,0") == :enter(:uncross, Print { price: 1000, volume: 0 })
+
+test "messages go to their symbols with their lines and their text, whatever the columns' order" {
+  file = "\u{feff}time,type,symbol,quantity,price,order\r\n9:30,halt,B,,,\r\n\r\n9:31,halt,\"A\",,,\r\n9:29,uncross,B,,,"
+  session = read_session(file, 0.01)
+  expect session.keys() == ["B", "A"]
+  expect session.values()
+      .map(messages => messages.map(message => "{message.line} {message.text}").join("; "))
+    == ["2 9:30,halt,B,,,; 5 9:29,uncross,B,,,", `4 9:31,halt,"A",,,`]
+}
+
+test "a line that can't be read is named" {
+  row = each(
+    "A,lunch,,,",
+    ",halt,,,",
+    "É,halt,,,",
+    "A,halt,,",
+    "A,halt,,,,",
+    "A,halt,\",,",
+    "A,buy,,10,1",
+    "A,buy,o1,10.001,1",
+    "A,buy,o1,10,0",
+    "A,buy,o1,10,1000000000001",
+    "A,cancel,,,",
+    "A,reference,,,",
+    "A,uncross,,,5",
+    "A,uncross,,10,-1",
+  )
+
+  expect problem_in("{header}A,halt,,,\n{row}\nA,halt,,,\n").starts_with("Line 3: ")
+}
+
+expect problem_in(concat([header, [0xff]])) == "Line 2: it isn't UTF-8."
+expect problem_in(header + "A".repeat(1_001)) == "Line 2: it's longer than 1000 bytes."
+expect problem_in("symbol,type,order,quantity\nA,buy,o1,5").starts_with("Line 1: the header needs")
+expect problem_in("") == "The session has no messages."
+expect problem_in(header) == "The session has no messages."
+
+test "a session may reach each limit, and not pass it" {
+  file = header + "A,uncross,,,\nB,uncross,,,\nA,uncross,,,\n"
+  expect problem_in(file, Limits { messages: 3, symbols: 2, uncrosses_per_symbol: 2 }) == ""
+  expect problem_in(file, Limits { messages: 2 })
+    == "Line 4: a session can have at most 2 messages."
+  expect problem_in(file, Limits { symbols: 1 }) == "Line 3: a session can have at most 1 symbols."
+  expect problem_in(file, Limits { uncrosses_per_symbol: 1 }).starts_with("Line 4: a symbol can")
+}
+
+test "any file is read or refused, without a panic" (start: List<u8>, cells: List<Text>) {
+  _ = problem_in(concat([start, header, "A,halt,,,"]))
+  _ = problem_in("{header}A,{each("buy", "uncross", "reference")},{cells.first_items(3).join(",")}")
+}
