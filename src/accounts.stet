@@ -1,11 +1,13 @@
 // Signing up, logging in and leaving.
 import server/account
-import server/http { Anyone, NoLimit, Request, Response, SignedIn }
+import server/http { Anyone, IfSignedIn, NoLimit, Request, Response, SignedIn }
 import server/members
 import server/verbs { Verbs }
+import ./layout
 import ./state { database, State }
 
 pub fn add_routes(edit router: http.Router<Text>) {
+  router.read("GET /", welcome)
   router.write("POST /logout", log_out)
 
   // These hash a password, so they get a longer time limit.
@@ -18,17 +20,36 @@ pub fn add_routes(edit router: http.Router<Text>) {
   members.on_removed(edit router, database, State.remove_member)
 }
 
-// server/members limits these two itself.
-fn join(_: Anyone<NoLimit>, request: Request) -> Response {
-  members.sign_up_by_name(request, database)
+fn welcome(visitor: IfSignedIn<Text>) -> Response {
+  if visitor.caller is not none { return http.redirect("/reviews") }
+
+  layout.respond(
+    "Log in",
+    """
+      <form method="post" action="/login">
+        <label>Name <input name="name" autocomplete="username" required></label>
+        <label>Password <input name="password" type="password" autocomplete="current-password" required></label>
+        <button>Log in</button> <button formaction="/join">Join as a new reviewer</button>
+      </form>
+      """,
+  )
 }
 
-fn log_in(_: Anyone<NoLimit>, request: Request) -> Response {
-  members.log_in_by_name(request, database)
+data Credentials is http.Form { name: Text, password: account.Password }
+
+// server/members limits the rate of these two itself.
+fn join(_: Anyone<NoLimit>, request: Request, form: Credentials) -> Response {
+  login = members.Login(form.name, form.password)
+  members.sign_up_and_log_in(request, login, database, (_, _) => http.redirect("/reviews"))
+}
+
+fn log_in(_: Anyone<NoLimit>, request: Request, form: Credentials) -> Response {
+  login = members.Login(form.name, form.password)
+  members.log_in(request, login, database, (_, _) => http.redirect("/reviews"))
 }
 
 fn log_out(caller: SignedIn<Text>, request: Request) -> Response {
-  members.log_out(request, caller, database)
+  members.log_out(request, caller, database, http.redirect("/"))
 }
 
 // Ten minutes after logging in, a member has to send their password to do this.

@@ -12,6 +12,7 @@ import server/private_rows
 import server/saved_state
 import ./access
 import ./accounts
+import ./layout
 import ./reviews
 import ./state { database }
 
@@ -45,7 +46,8 @@ fn main() {
 
   // Check the settings first, since opening the data may upgrade it, and that can't be undone.
   http_config.validate(host)
-  with saved_state.Store = database.open() {
+  options = saved_state.Options { members: members.Options { token_transport: :cookie } }
+  with saved_state.Store = database.open(options) {
     // Up to four cores serve requests. They share what's provided above, and each has its own
     // copy of anything that's created inside this call.
     cores.each(config.core_count(port), _ => {
@@ -54,7 +56,7 @@ fn main() {
         port,
         http_config,
         sign_in,
-        http.coded_errors,
+        layout.error_page,
         add_routes,
         store: database.upkeep(),
       )

@@ -21,6 +21,23 @@ test "the list of reviews is only for someone who has signed in" with scenarios 
   })
 }
 
+test "a browser joins, logs out and logs in again" with scenarios {
+  with_server(() => {
+    var browser = anonymous().with_cookies()
+    expect browser.get("/").contains("Join as a new reviewer")
+    expect browser.post("/join", "name=ann&password=ann+password").contains("Your reviews")
+    expect browser.post("/logout", "").contains("Join as a new reviewer")
+
+    wrong = browser.post("/login", "name=ann&password=a+wrong+guess")
+    expect wrong.status() == 401 and wrong.contains("That didn't work")
+    _ = browser.post("/login", "name=ann&password=ann+password")
+    expect browser.get("/").contains("Your reviews")
+
+    taken = anonymous().post("/join", "name=ann&password=another+password", :form)
+    expect taken.status() == 409 and taken.contains("already taken")
+  })
+}
+
 test "an old session needs the password to delete the account" with scenarios {
   with_server(() => {
     ann = sign_up("ann")

@@ -1,9 +1,9 @@
 // The routes for a reviewer's reviews.
 import markup
 import server/http { Request, Response, SignedIn }
-import server/page
 import server/verbs { Verbs }
 import ./access
+import ./layout
 import ./state { database }
 
 pub fn add_routes(edit router: http.Router<Text>) { router.read("GET /reviews", list) }
@@ -16,5 +16,11 @@ fn list(caller: SignedIn<Text>, request: Request) -> Response {
 
   var items = List<Html>()
   for name in names { items.push("<li>{name}</li>") }
-  page.html(200, "<!doctype html><title>Your reviews</title><h1>Your reviews</h1><ul>{items}</ul>")
+  layout.respond(
+    "Your reviews",
+    """
+      <ul>{items}</ul>
+      <form class="actions" method="post" action="/logout"><button>Log out</button></form>
+      """,
+  )
 }

@@ -27,7 +27,12 @@ pub fn Model.accepts(edit self, action: Action) -> Bool {
     :cancel(id) => _ = @orders.remove(@orders.find_where(open => open.id == id) else return false)
     :place(order) => {
       if @orders.any(open => open.id == order.id) { return false }
-      @orders.push(Open { id: order.id, side: order.side, limit: order.limit, left: order.quantity })
+      @orders.push(Open {
+        id: order.id,
+        side: order.side,
+        limit: order.limit,
+        left: order.quantity,
+      })
     }
     :enter(phase, print) => {
       if not @moves.has(Move { from: @phase, to: phase }) { return false }
