@@ -3,9 +3,11 @@
 //
 // A reviewer may do anything with their own reviews, and nothing with anyone else's.
 
+import error
 import server/http
 import server/private_rows { Private, Reader }
 import server/saved_state { Tx }
+import ./state { Review, State }
 
 // Who is asking. The field is private, so that handlers can't test a role or read a row themselves.
 pub check Viewer { reader: Reader }
@@ -32,4 +34,18 @@ pub fn Viewer.read<T>(self, stored: Private<T>) -> read T? {
   claim if result is not none { stored.owner == @reader.owner }
 
   stored.read(@reader)
+}
+
+// Someone else's review gets 404, as if it didn't exist.
+pub fn Viewer.review(self, state: State, id: Str) -> Review {
+  stored = error.found(state.reviews.get((@reviewer(), id)))
+  error.found(@read(stored))
+}
+
+// Returns each of the viewer's reviews, with its id.
+pub fn Viewer.reviews(self, state: State) -> List<(Text, Review)> {
+  state.reviews.all()
+    .under(@reviewer())
+    .to_list()
+    .filter_map((((_, id), stored)) => (id, try @read(stored)))
 }

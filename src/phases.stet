@@ -1,5 +1,7 @@
 // The states of a symbol's session, and the transitions that a set of rules declares between them.
 
+import server/store
+
 pub table Phase | title: Str {
   pre_open      | "pre-open"
   halt          | "halt"
@@ -13,6 +15,8 @@ pub data Move { from: Phase, to: Phase }
 // Only `Transitions.of` makes one, so no set of rules has a way around the halt.
 pub type Transitions { pub readonly moves: List<Move> }
   claim not has_shortcut(@moves)
+
+pub Transitions is store.Row
 
 // Why a proposed set of transitions can't be used.
 pub type BadTransitions = unreadable | to_itself | shortcut

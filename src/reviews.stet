@@ -1,26 +1,58 @@
-// The routes for a reviewer's reviews.
+// The routes that list a reviewer's reviews, and give back or delete one.
 import markup
+import time
+import server/attachments
 import server/http { Request, Response, SignedIn }
 import server/verbs { Verbs }
 import ./access
 import ./layout
 import ./state { database }
+import ./uploads
 
-pub fn add_routes(edit router: http.Router<Text>) { router.read("GET /reviews", list) }
+pub fn add_routes(edit router: http.Router<Text>) {
+  router.read("GET /reviews", list)
+  router.stream("GET /reviews/:id/session", download)
+  router.write("POST /reviews/:id/delete", delete)
+}
 
 fn list(caller: SignedIn<Text>, request: Request) -> Response {
-  names = database.read(request, state => {
-    viewer = access.viewer_for(caller)
-    state.reviews.all().under(viewer.reviewer()).values().filter_map(row => viewer.read(row)?.name)
-  })
+  reviews = database.read(request, state => access.viewer_for(caller).reviews(state))
+  var rows = List<Html>()
+  for (id, review) in reverse reviews.sorted_by(((_, review)) => review.uploaded_at) {
+    rows.push("""
+      <tr><td><a href="/reviews/{id}">{review.name}</a><td>{time.format(review.uploaded_at)}
+      <td>{review.rules.collar} bp<td>{review.symbol_count}
+      """)
+  }
 
-  var items = List<Html>()
-  for name in names { items.push("<li>{name}</li>") }
   layout.respond(
     "Your reviews",
     """
-      <ul>{items}</ul>
+      <table><tr><th>Session<th>Uploaded<th>Collar<th>Symbols{rows}</table>
+      <h2>Replay a session</h2>
+      {uploads.upload_form()}
       <form class="actions" method="post" action="/logout"><button>Log out</button></form>
       """,
   )
+}
+
+fn download(caller: SignedIn<Text>, edit out: http.Stream, request: Request, id: Str) {
+  review = database.read(request, state => access.viewer_for(caller).review(state, id))
+  attachments.send(
+    request,
+    database.upload_folder(),
+    review.file,
+    "text/csv",
+    review.name,
+    edit out,
+  )
+}
+
+fn delete(caller: SignedIn<Text>, request: Request, id: Str) -> Response {
+  database.write(request, caller, (state, tx) => {
+    viewer = access.writer_for(tx)
+    _ = viewer.review(state, id)  // This fails unless the viewer has such a review.
+    state.remove_review((viewer.reviewer(), id))
+    http.redirect("/reviews")
+  })
 }

@@ -1,35 +1,70 @@
 // The stored data, and the rules that it follows.
+import server/attachments
 import server/private_rows { Private }
 import server/saved_state { Tx }
-import server/store
+import server/store { OnDisk, Table }
+import ./replay { Message, Rules }
+import ./ticks { Tick }
 
-// One uploaded session. `name` is its file's name.
-pub data Review { name: Text, uploaded_at: Moment }
+// One uploaded session, and the rules to replay it under. `name` is its file's name.
+pub data Review {
+  name: Text,
+  uploaded_at: Moment,
+  file: attachments.File,
+  tick: Tick,
+  rules: Rules,
+  symbol_count: Size,
+}
 
-// A reviewer's id, and a review's.
+// A reviewer's id and a review's, and then a symbol.
 pub type ReviewKey = (Text, Text)
+pub type SymbolKey = (Text, Text, Text)
 
-pub type State { pub reviews: store.Table<ReviewKey, Private<Review>> = store.Table() }
+pub type State {
+  pub reviews: Table<ReviewKey, Private<Review>> = Table(),
+
+  // The messages of each symbol that hasn't been replayed yet.
+  pub waiting: Table<SymbolKey, Private<List<Message>>, OnDisk> = Table(),
+}
+
 pub State is store.Tables
 
 pub const database = saved_state.Database<State>.new()
 
-// Deletes a removed member's reviews. The library calls it as that member.
-pub fn State.remove_member(edit self, edit tx: Tx, _member_id: Str) {
-  State { reviews: _ } = self  // A new table won't compile until it's listed here.
-  _ = @reviews.remove_range(:under(tx.user_id))
+pub fn State.remove_review(edit self, key: ReviewKey) {
+  State { reviews: _, waiting: _ } = self  // A new table won't compile until it's listed here.
+  @reviews.remove(key)
+  _ = @waiting.remove_range(:under(key))
+}
+
+// Deletes one of a removed member's reviews, and returns false if they have none left. The library
+// calls it as that member.
+pub fn State.remove_next_review(edit self, edit tx: Tx, _member_id: Str) -> Bool {
+  [key] = @reviews.all().under(tx.user_id).limit(1).keys() else return false
+  @remove_review(key)
+  true
 }
 
 pub State is saved_state.Stored {
   keeps_members = true
+  keeps_files = true
 
   // This runs after every change, whichever route or job made it. If a rule is broken, nothing is
   // saved.
   fn rules(before: State, after: State, edit tx: Tx) {
-    State { reviews } = after  // A new table won't compile until it's listed here.
+    State { reviews, waiting } = after  // A new table won't compile until it's listed here.
+    user = tx.user_id
 
-    only_own = reviews.all_changes(before.reviews, (key, _, row) => is_own(tx.user_id, key.0, row))
+    only_own = reviews.all_changes(before.reviews, (key, _, row) => is_own(user, key.0, row))
+      and waiting.all_changes(before.waiting, (key, _, row) => is_own(user, key.0, row))
     tx.guard_rule("a reviewer can change only their own rows", only_own)
+
+    within_limit = reviews.count_under(user) <= max(100, before.reviews.count_under(user))
+    tx.guard_rule(
+      "a reviewer has at most 100 reviews",
+      within_limit,
+      message: "You have 100 reviews. Delete one before you upload another.",
+    )
   }
 }
 
