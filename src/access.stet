@@ -6,7 +6,7 @@
 import error
 import server/http
 import server/private_rows { Private, Reader }
-import server/saved_state { Tx }
+import server/saved_state { Operator, Tx }
 import ./state { Review, State }
 
 // Who is asking. The field is private, so that handlers can't test a role or read a row themselves.
@@ -24,6 +24,13 @@ pub fn writer_for(tx: Tx) -> Viewer {
   claim result.reader.owner == tx.user_id
 
   Viewer { reader: private_rows.read_as(tx.user_id) }
+}
+
+// Lets a worker read what it replays for a reviewer. No route has an Operator.
+pub fn replayer_for(_operator: Operator, reviewer: Str) -> Viewer {
+  claim result.reader.owner == reviewer
+
+  Viewer { reader: private_rows.read_as(reviewer) }
 }
 
 // The reviewer whose rows the viewer works with. Every key begins with their id.

@@ -17,18 +17,24 @@ import ./layout
 import ./reviews
 import ./state { database }
 import ./uploads
+import ./workers
 
-// A saved row can only be read for its owner, once they've signed in or in a change that's made
+// A saved row can only be read for its owner, once they've signed in or in work that's done
 // for them. That takes this claim and those in src/access.stet.
 // - It trusts sign-in, and doesn't cover another program that opens the same data.
 // - It doesn't follow a row's contents once they've been read. Nor does it hide keys, counts or
 //   what's in an index, and `==` can confirm an exact guess.
-claim never uses private_rows.read_as except [access.viewer_for, access.writer_for]
+claim never uses private_rows.read_as except [
+  access.viewer_for,
+  access.writer_for,
+  access.replayer_for,
+]
 
 fn add_routes(edit router: http.Router<Text>) {
   accounts.add_routes(edit router)
   reviews.add_routes(edit router)
   uploads.add_routes(edit router)
+  workers.add_background(edit router)
   router.health("/healthz", () => true)
 }
 
@@ -50,7 +56,8 @@ fn main() {
   // Check the settings first, since opening the data may upgrade it, and that can't be undone.
   http_config.validate(host)
   options = saved_state.Options { members: members.Options { token_transport: :cookie } }
-  with saved_state.Store = saved_state_disk.open(database, options) {
+  with saved_state.Store = saved_state_disk.open(database, options),
+      workers.Replays = workers.new_queue() {
     // Up to four cores serve requests. They share what's provided above, and each has its own
     // copy of anything that's created inside this call.
     cores.each(config.core_count(port), _ => {

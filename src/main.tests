@@ -1,7 +1,9 @@
 // These tests run the real server on a simulated network, disk and clock.
 import tasks
-import server/scenarios { Reply, TestClient, anonymous, as_user, day, kill, start, wait }
-import ./scenes { header, log_in, sign_up, submit, upload }
+import server/scenarios {
+  Reply, TestClient, anonymous, as_user, becomes_true, day, kill, set_disk_fault, start, wait,
+}
+import ./scenes { header, log_in, session_of, sign_up, submit, upload }
 
 fn with_server(scenario: fn()) { scenarios.run(main, scenario) }
 
@@ -76,5 +78,50 @@ test "an upload with a bad line or bad rules is refused, and nothing is kept" wi
     }
 
     expect not ann.get("/reviews").contains("monday.csv")
+  })
+}
+
+test "every symbol is replayed in the background" with scenarios {
+  with_server(() => {
+    ann = sign_up("ann")
+    _ = submit(ann, session_of(10))
+    expect becomes_true(10s, () => ann.get("/reviews").body.contains("<td>10 of 10<td>10"))
+  })
+}
+
+// How many symbols have been replayed, over all of the client's reviews.
+fn finished_count(client: TestClient) -> Int {
+  var count = 0
+  for cell in client.get("/reviews").body.cut_text("</table>").0.split_text("<td>") {
+    if cell.cut_text(" of ") is (finished, some(_)) {
+      count += finished.to_int() else panic("it's a count")
+    }
+  }
+
+  count
+}
+
+test "reviewers take turns, however many reviews one of them has" with scenarios {
+  with_server(() => {
+    (ann, bo) = (sign_up("ann"), sign_up("bo"))
+    set_disk_fault(:slow(10ms))  // Otherwise a replay takes no simulated time.
+    _ = tasks.map_index(10, i => submit(ann, session_of(100), name: "{i}.csv"))
+    _ = submit(bo, session_of(40))
+    before = finished_count(ann)
+    while finished_count(bo) < 40 {}
+
+    // She'd have finished about 400 by now if reviews took turns, and all 1,000 if nothing did.
+    expect 20 <= finished_count(ann) - before <= 80
+  })
+}
+
+test "a reviewer's large upload doesn't hold up their own small one" with scenarios {
+  with_server(() => {
+    ann = sign_up("ann")
+    set_disk_fault(:slow(10ms))
+    _ = submit(ann, session_of(500))
+    _ = submit(ann, session_of(5))
+    while not ann.get("/reviews").body.contains("<td>5 of 5<") {}
+    expect finished_count(ann) < 100
   })
 }

@@ -21,14 +21,14 @@ fn list(caller: SignedIn<Text>, request: Request) -> Response {
   for (id, review) in reverse reviews.sorted_by(((_, review)) => review.uploaded_at) {
     rows.push("""
       <tr><td><a href="/reviews/{id}">{review.name}</a><td>{time.format(review.uploaded_at)}
-      <td>{review.rules.collar} bp<td>{review.symbol_count}
+      <td>{review.rules.collar} bp<td>{review.finished_count} of {review.symbol_count}<td>{review.rejection_count}
       """)
   }
 
   layout.respond(
     "Your reviews",
     """
-      <table><tr><th>Session<th>Uploaded<th>Collar<th>Symbols{rows}</table>
+      <table><tr><th>Session<th>Uploaded<th>Collar<th>Symbols replayed<th>Rejections{rows}</table>
       <h2>Replay a session</h2>
       {uploads.upload_form()}
       <form class="actions" method="post" action="/logout"><button>Log out</button></form>

@@ -37,3 +37,8 @@ pub fn submit(
   expect reply.status() == 303
   reply.header("location")
 }
+
+// A session in which each of `count` symbols has one rejection.
+pub fn session_of(count: Int) -> Text {
+  header + List.filled_by(count, i => "S{i},halt,,,\nS{i},continuous,,,\n").join("")
+}

@@ -3,8 +3,11 @@ import server/attachments
 import server/private_rows { Private }
 import server/saved_state { Tx }
 import server/store { OnDisk, Table }
-import ./replay { Message, Rules }
+import ./replay { Event, Message, Rules }
+import ./reports { Summary }
 import ./ticks { Tick }
+
+pub const max_reviews = 100
 
 // One uploaded session, and the rules to replay it under. `name` is its file's name.
 pub data Review {
@@ -14,17 +17,24 @@ pub data Review {
   tick: Tick,
   rules: Rules,
   symbol_count: Size,
-}
+  finished_count: Size = 0,
+  rejection_count: Size = 0,
+} where finished_count <= symbol_count
 
-// A reviewer's id and a review's, and then a symbol.
+// A reviewer's id and a review's, then a symbol, and then a page's number, which counts from 1.
 pub type ReviewKey = (Text, Text)
 pub type SymbolKey = (Text, Text, Text)
+pub type PageKey = (Text, Text, Text, Int)
 
 pub type State {
   pub reviews: Table<ReviewKey, Private<Review>> = Table(),
 
   // The messages of each symbol that hasn't been replayed yet.
   pub waiting: Table<SymbolKey, Private<List<Message>>, OnDisk> = Table(),
+
+  // Every symbol has a row here, which is none while it's waiting.
+  pub summaries: Table<SymbolKey, Private<Summary?>, OnDisk> = Table(),
+  pub timelines: Table<PageKey, Private<List<Event>>, OnDisk> = Table(),
 }
 
 pub State is store.Tables
@@ -32,9 +42,12 @@ pub State is store.Tables
 pub const database = saved_state.Database<State>.new()
 
 pub fn State.remove_review(edit self, key: ReviewKey) {
-  State { reviews: _, waiting: _ } = self  // A new table won't compile until it's listed here.
+  // A new table won't compile until it's listed here.
+  State { reviews: _, waiting: _, summaries: _, timelines: _ } = self
   @reviews.remove(key)
   _ = @waiting.remove_range(:under(key))
+  _ = @summaries.remove_range(:under(key))
+  _ = @timelines.remove_range(:under(key))
 }
 
 // Deletes one of a removed member's reviews, and returns false if they have none left. The library
@@ -48,18 +61,22 @@ pub fn State.remove_next_review(edit self, edit tx: Tx, _member_id: Str) -> Bool
 pub State is saved_state.Stored {
   keeps_members = true
   keeps_files = true
+  keeps_jobs = true
 
   // This runs after every change, whichever route or job made it. If a rule is broken, nothing is
   // saved.
   fn rules(before: State, after: State, edit tx: Tx) {
-    State { reviews, waiting } = after  // A new table won't compile until it's listed here.
+    // A new table won't compile until it's listed here.
+    State { reviews, waiting, summaries, timelines } = after
     user = tx.user_id
 
     only_own = reviews.all_changes(before.reviews, (key, _, row) => is_own(user, key.0, row))
       and waiting.all_changes(before.waiting, (key, _, row) => is_own(user, key.0, row))
+      and summaries.all_changes(before.summaries, (key, _, row) => is_own(user, key.0, row))
+      and timelines.all_changes(before.timelines, (key, _, row) => is_own(user, key.0, row))
     tx.guard_rule("a reviewer can change only their own rows", only_own)
 
-    within_limit = reviews.count_under(user) <= max(100, before.reviews.count_under(user))
+    within_limit = reviews.count_under(user) <= max(max_reviews, before.reviews.count_under(user))
     tx.guard_rule(
       "a reviewer has at most 100 reviews",
       within_limit,

@@ -31,12 +31,16 @@ fn a_review() -> Review {
 fn add_review(edit state: State, owner: Str, id: Str) {
   state.reviews.put((owner, id), Private(owner, a_review()))
   state.waiting.put((owner, id, "ACME"), Private(owner, []))
+  state.summaries.put((owner, id, "ACME"), Private(owner, none))
+  state.timelines.put((owner, id, "ACME", 1), Private(owner, []))
 }
 
 test "a reviewer can change only their own rows" {
   expect is_allowed("ann", state => state.remove_review(("ann", "0")))
   expect not is_allowed("bo", state => state.reviews.remove(("ann", "0")))
   expect not is_allowed("bo", state => state.waiting.remove(("ann", "0", "ACME")))
+  expect not is_allowed("bo", state => state.summaries.remove(("ann", "0", "ACME")))
+  expect not is_allowed("bo", state => state.timelines.remove(("ann", "0", "ACME", 1)))
   expect not is_allowed("bo", state => add_review(edit state, "ann", "1"))
   expect not is_allowed("bo", state => state.reviews.put(("bo", "1"), Private("ann", a_review())))
 }
@@ -52,4 +56,5 @@ test "a removed member's reviews are deleted, and nobody else's are" {
   while state.remove_next_review(edit tx, "ann") {}
   expect state.reviews.all().keys() == [("bo", "0")]
   expect state.waiting.all().keys() == [("bo", "0", "ACME")]
+  expect state.summaries.size() == 1 and state.timelines.size() == 1
 }

@@ -17,6 +17,7 @@ import ./replay { Rules }
 import ./sessions { Session, max_file_bytes }
 import ./state { Review, State, database }
 import ./ticks { Tick }
+import ./workers
 
 const standard_collar = "500"
 const standard_tick = "0.01"
@@ -112,8 +113,10 @@ fn add_review(edit state: State, edit tx: Tx, take review: Review, session: Sess
   state.reviews.insert((reviewer, id), Private(reviewer, review))
   for symbol, messages in session {
     state.waiting.insert((reviewer, id, symbol), Private(reviewer, messages))
+    state.summaries.insert((reviewer, id, symbol), Private(reviewer, none))
   }
 
+  workers.start_review(edit tx, reviewer, id)
   id
 }
 

@@ -1,0 +1,125 @@
+// Replays symbols in the background.
+//
+// The work queue shares the workers among reviewers, but it's only in memory. So each review also
+// has a saved job, which hands the queue its waiting symbols, and is run again after a crash. It
+// hands over a few at a time, so that one reviewer's own reviews take turns too.
+import cores
+import error
+import json { Json }
+import runtime
+import sha256
+import tasks
+import server/http
+import server/jobs
+import server/private_rows { Private }
+import server/rules as authors
+import server/saved_state { Operator, Tx }
+import server/store
+import server/work_queue
+import ./access
+import ./reports { Report }
+import ./state { ReviewKey, State, SymbolKey, database, max_reviews }
+
+const worker_count = 4
+const max_running_reviews = 512
+
+pub locked port Replays = work_queue.Queue<SymbolKey, ()>
+
+// There's room for every symbol that the running reviews can hand over.
+pub fn new_queue() -> work_queue.Queue<SymbolKey, ()> {
+  work_queue.new(max_running_reviews * worker_count, reserve: 0)
+}
+
+data Unfinished { reviewer: Text, review: Text }
+Unfinished is Json { is_saved = true }
+
+data UnfinishedReviews {}
+
+UnfinishedReviews is jobs.Queue {
+  name = "unfinished reviews"
+  Value = Unfinished
+}
+
+// Call this in the change that saves the review's waiting symbols.
+pub fn start_review(edit tx: Tx, reviewer: Str, review: Str) {
+  UnfinishedReviews {}.add(edit tx, reviewer, Unfinished { reviewer, review })
+}
+
+pub fn add_background(edit router: http.Router<Text>) {
+  router.background(() => {
+    options = jobs.Options {
+      waits: [1s, 5s, 1m],
+      give_up: :not_ever,
+      max_concurrent: max_running_reviews,
+      max_concurrent_per_owner: max_reviews,
+      try_timeout: 1h,
+    }
+
+    UnfinishedReviews {}.run_calls(database, :exact, job => finish_review(job.value), options)
+  })
+
+  database.background(edit router, operator => {
+    tasks.each_index(
+      worker_count,
+      _ => work_queue.worker(Replays, key => replay_symbol(operator, key)),
+    )
+  })
+}
+
+fn finish_review(job: Unfinished) {
+  runtime.set_tenant(tenant_number(job.reviewer))
+  keys = store.read_state(
+    database.state(),
+    state => state.waiting.all().under((job.reviewer, job.review)).keys(),
+  )
+
+  // A symbol that fails doesn't stop the others.
+  failures = tasks.map(keys, max_tasks: worker_count, key => {
+    work_queue.call(Replays, key) catch e { return some(e) }
+    none
+  })
+
+  for failure in failures {
+    if failure is some(e) { fail e }
+  }
+}
+
+// The work queue gives turns to tenants, which are numbers other than 0. A saved job has none until
+// it's given one.
+fn tenant_number(reviewer: Str) -> Int {
+  Int((sha256.sha256(reviewer).be64(0) else panic("a hash has 32 bytes")) >> 2) + 1
+}
+
+fn replay_symbol(operator: Operator, key: SymbolKey) {
+  (reviewer, id, _) = key
+  found = store.read_state(database.state(), state => {
+    viewer = access.replayer_for(operator, reviewer)
+    stored = state.waiting.get(key) else return none
+    Frozen.of((viewer.review(state, id).rules, copy error.found(viewer.read(stored))))
+  })
+
+  input = found else return  // The review was deleted, or an earlier try finished this symbol.
+  report = cores.compute(() => Frozen.of(reports.report_on(input.0, input.1)))
+    else fail error.unavailable("the replay was canceled")
+
+  database.change(authors.no_caller(), (state, tx) => {
+    tx.act_for(operator, reviewer)
+    save_report(edit state, access.writer_for(tx), key, report)
+  })
+}
+
+fn save_report(edit state: State, viewer: access.Viewer, key: SymbolKey, report: Report) {
+  if not state.waiting.has(key) { return }
+
+  (reviewer, id, symbol) = key
+  state.waiting.remove(key)
+  state.summaries.put(key, Private(reviewer, some(report.summary)))
+  for i, page in report.pages {
+    state.timelines.insert((reviewer, id, symbol, i + 1), Private(reviewer, page))
+  }
+
+  var review = viewer.review(state, id)
+  review.finished_count += 1
+  review.rejection_count += report.summary.rejection_count
+  state.reviews.put((reviewer, id), Private(reviewer, review))
+}
