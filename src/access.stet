@@ -7,6 +7,7 @@ import error
 import server/http
 import server/private_rows { Private, Reader }
 import server/saved_state { Operator, Tx }
+import ./reports { Summary }
 import ./state { Review, State }
 
 // Who is asking. The field is private, so that handlers can't test a role or read a row themselves.
@@ -36,23 +37,25 @@ pub fn replayer_for(_operator: Operator, reviewer: Str) -> Viewer {
 // The reviewer whose rows the viewer works with. Every key begins with their id.
 pub fn Viewer.reviewer(self) -> Str { @reader.owner }
 
-// Returns none if the row is someone else's.
-pub fn Viewer.read<T>(self, stored: Private<T>) -> read T? {
-  claim if result is not none { stored.owner == @reader.owner }
+// Someone else's row gets 404, as if it didn't exist.
+pub fn Viewer.own<T>(self, stored: Private<T>) -> read T {
+  claim succeeds == (stored.owner == @reader.owner)
 
-  stored.read(@reader)
+  stored.read(@reader) else fail error.not_found()
 }
 
-// Someone else's review gets 404, as if it didn't exist.
 pub fn Viewer.review(self, state: State, id: Str) -> Review {
   stored = error.found(state.reviews.get((@reviewer(), id)))
-  error.found(@read(stored))
+  @own(stored)
 }
 
 // Returns each of the viewer's reviews, with its id.
 pub fn Viewer.reviews(self, state: State) -> List<(Text, Review)> {
-  state.reviews.all()
-    .under(@reviewer())
-    .to_list()
-    .filter_map((((_, id), stored)) => (id, try @read(stored)))
+  state.reviews.all().under(@reviewer()).to_list().map((((_, id), stored)) => (id, @own(stored)))
+}
+
+// Returns each of a review's symbols in order, with its summary unless it's still waiting.
+pub fn Viewer.summaries(self, state: State, id: Str) -> List<(Text, Summary?)> {
+  rows = state.summaries.all().under((@reviewer(), id)).to_list()
+  rows.map((((_, _, symbol), stored)) => (symbol, @own(stored)))
 }

@@ -14,6 +14,7 @@ import server/saved_state_disk
 import ./access
 import ./accounts
 import ./layout
+import ./results
 import ./reviews
 import ./state { database }
 import ./uploads
@@ -32,6 +33,7 @@ claim never uses private_rows.read_as except [
 
 fn add_routes(edit router: http.Router<Text>) {
   accounts.add_routes(edit router)
+  results.add_routes(edit router)
   reviews.add_routes(edit router)
   uploads.add_routes(edit router)
   workers.add_background(edit router)

@@ -1,6 +1,6 @@
 // What the tests of the whole server share.
 import multipart
-import server/scenarios { Reply, TestClient, anonymous, as_user }
+import server/scenarios { Reply, TestClient, anonymous, as_user, becomes_true }
 
 pub const header = "symbol,type,order,price,quantity\n"
 
@@ -41,4 +41,27 @@ pub fn submit(
 // A session in which each of `count` symbols has one rejection.
 pub fn session_of(count: Int) -> Text {
   header + List.filled_by(count, i => "S{i},halt,,,\nS{i},continuous,,,\n").join("")
+}
+
+// Waits until every symbol has been replayed, and returns the results page.
+pub fn finished_page(client: TestClient, path: Str) -> Text {
+  expect becomes_true(10m, () => not client.get(path).body.contains(">waiting<"))
+  reply = client.get(path)
+  expect reply.status() == 200
+  reply.body
+}
+
+// Returns the rows of the table under a heading, as a reader sees them, with " | " between cells.
+pub fn rows_in(page: Str, heading: Str) -> List<Text> {
+  section = page.cut_text(">{heading}</h2>").1 else panic("the page has that heading")
+  rows = section.cut_text("</table>").0.split_text("</tr>").filter(row => row.contains("<td"))
+  rows.map(row => {
+    cells = row.split_text("<td").list()[1..].map(cell => visible_text("<td{cell}"))
+    cells.join(" | ")
+  })
+}
+
+fn visible_text(html: Str) -> Text {
+  text = html.split('<').map(part => copy (part.cut('>').1 else "")).join("")
+  text.trim().replace("&#39;", "'").replace("&lt;", "<").replace("&gt;", ">").replace("&amp;", "&")
 }

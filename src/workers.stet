@@ -95,7 +95,7 @@ fn replay_symbol(operator: Operator, key: SymbolKey) {
   found = store.read_state(database.state(), state => {
     viewer = access.replayer_for(operator, reviewer)
     stored = state.waiting.get(key) else return none
-    Frozen.of((viewer.review(state, id).rules, copy error.found(viewer.read(stored))))
+    Frozen.of((viewer.review(state, id).rules, copy viewer.own(stored)))
   })
 
   input = found else return  // The review was deleted, or an earlier try finished this symbol.

@@ -1,0 +1,111 @@
+// A review's results page, which has a line for each symbol and for each rejection.
+import markup
+import server/http { Request, Response, SignedIn }
+import server/verbs { Verbs }
+import ./access { Viewer }
+import ./layout
+import ./replay { Event }
+import ./reports { Summary }
+import ./state { Review, State, database }
+import ./ticks { Tick }
+import ./wording
+
+// A page of results stops at the first page of a timeline that brings it to this many.
+const rejections_per_page = 1_000
+
+pub fn add_routes(edit router: http.Router<Text>) { router.read("GET /reviews/:id", show_results) }
+
+// Where the list of rejections begins: a symbol, and a page of its timeline.
+data Start is http.Query { from: Text = "", page: Int = 1 }
+
+data Rejections { events: List<(Text, Event)>, next: Start? }
+
+fn show_results(caller: SignedIn<Text>, request: Request, id: Str, start: Start) -> Response {
+  (name, content) = database.read(request, state => {
+    viewer = access.viewer_for(caller)
+    review = viewer.review(state, id)
+    content: Html = """
+      {overview(id, review)}
+      <h2>Symbols</h2>
+      {symbol_table(viewer.summaries(state, id), review.tick)}
+      <h2 id="rejections">Rejections</h2>
+      {rejection_table(id, rejections_from(state, viewer, id, start), review.tick)}
+      """
+
+    (review.name, content)
+  })
+
+  layout.respond(name, content)
+}
+
+fn rejections_from(state: State, viewer: Viewer, id: Str, start: Start) -> Rejections {
+  var events = List<(Text, Event)>()
+  pages = state.timelines.all().under((viewer.reviewer(), id))
+  for row in pages.from((viewer.reviewer(), id, start.from, start.page)) {
+    (_, _, symbol, page) = row.key()
+    stored = row.value()
+    rejected = viewer.own(stored).filter(event => event.is_rejection())
+    if events.size >= rejections_per_page and not rejected.is_empty() {
+      return Rejections { events, next: Start { from: symbol, page } }
+    }
+
+    for event in rejected { events.push((symbol, event)) }
+  }
+
+  Rejections { events, next: none }
+}
+
+fn overview(id: Str, review: Review) -> Html {
+  """
+    <p role="status"><progress value="{review.finished_count}" max="{review.symbol_count}"></progress>
+      {review.finished_count} of {review.symbol_count.with_noun("symbol", "symbols")} replayed, with {review.rejection_count.with_noun("rejection", "rejections")}.</p>
+    <p>The collar is {review.rules.collar} basis points, and the tick is {ticks.price_text(1, review.tick)}.
+      The transitions are <code>{review.rules.transitions.text()}</code>.</p>
+    <form class="actions" method="post" action="/reviews/{id}/delete">
+      <a href="#rejections">Go to the rejections</a>
+      <a href="/reviews/{id}/session">Download the session</a>
+      <button>Delete this review</button>
+    </form>
+    """
+}
+
+fn symbol_table(summaries: [(Text, Summary?)], tick: Tick) -> Html {
+  var rows = List<Html>()
+  for (symbol, found) in summaries {
+    summary = found else {
+      rows.push("<tr><td>{symbol}<td colspan='6'>waiting</tr>\n")
+      continue
+    }
+
+    last_uncross = summary.last_uncross.map(cross => wording.cross_text(cross, tick)) else ""
+    class = if summary.rejection_count > 0 { "rejected" } else { "" }
+    rows.push("""
+      <tr class="{class}"><td>{symbol}<td>{summary.message_count}<td>{summary.last_phase.title}
+      <td>{summary.uncross_count}<td>{last_uncross}<td>{summary.continuous_volume}<td>{summary.rejection_count}</tr>
+      """)
+  }
+
+  """
+    <table><tr><th>Symbol<th>Messages<th>Final state<th>Uncrosses<th>Last uncross<th>Continuous volume<th>Rejections</tr>
+    {rows}</table>
+    """
+}
+
+fn rejection_table(id: Str, rejections: Rejections, tick: Tick) -> Html {
+  if rejections.events.is_empty() { return "<p>None.</p>" }
+
+  var rows = List<Html>()
+  for (symbol, event) in rejections.events {
+    rejection = wording.rejection_in(event, tick) else panic("only rejections were kept")
+    rows.push("""
+      <tr><td>{symbol}<td>{event.line}<td><code>{event.text}</code><td>{rejection.rule}<td>{rejection.detail}</tr>
+      """)
+  }
+
+  var more: Html = ""
+  if rejections.next is some(next) {
+    more = "<nav><a href='/reviews/{id}?from={next.from}&amp;page={next.page}#rejections'>More rejections</a></nav>"
+  }
+
+  "<table><tr><th>Symbol<th>Line<th>Message<th>Rule broken<th>How</tr>{rows}</table>{more}"
+}

@@ -1,0 +1,94 @@
+import server/scenarios
+import ./main
+import ./scenes { finished_page, header, rows_in, sign_up, submit }
+
+// 50 match from 9.50 to 10.60, with no imbalance from 10.30 to 10.59.
+fn opening(symbol: Str, print: Str) -> Text {
+  """
+    {symbol},reference,,10.00,
+    {symbol},buy,a,10.60,50
+    {symbol},buy,b,10.29,30
+    {symbol},sell,c,9.50,50
+    {symbol},sell,d,10.60,5
+    {symbol},uncross,,{print}
+
+    """
+}
+
+test "the results list each rejection with its message and the rule that it broke" with scenarios {
+  scenarios.run(main.main, () => {
+    prints = [
+      ("A", "10.30,50"),
+      ("B", "11.01,"),
+      ("C", "9,"),
+      ("D", "10,"),
+      ("E", "10.40,"),
+      ("F", "10.30,51"),
+      ("G", "10.30,49"),
+    ]
+    session = header + prints.map(((symbol, print)) => opening(symbol, print)).join("") + """
+      A,continuous,,,
+      A,sell,e,,12
+      A,uncross,,,
+      H,uncross,,,
+      H,buy,<b>,1,1
+      H,buy,<b>,1,1
+      H,cancel,z,,
+      """
+
+    ann = sign_up("ann")
+    page = finished_page(ann, submit(ann, session, [("collar", "1000")]))
+    expect page.contains("8 of 8 symbols replayed, with 10 rejections.")
+      and not page.contains("<b>")
+
+    symbols = rows_in(page, "Symbols")
+    expect symbols[0] == "A | 9 | continuous | 1 | 50 at 10.30 | 12 | 1"
+    expect symbols[7] == "H | 4 | pre-open | 0 |  | 0 | 3"
+    expect rows_in(page, "Rejections").join("\n") == """
+      A | 46 | A,uncross,,, | Only declared transitions are allowed | There's no transition from continuous to uncross.
+      B | 13 | B,uncross,,11.01, | The price is inside the collar | 11.01 is outside the collar of 9.00 to 11.00. The rules choose 10.30.
+      C | 19 | C,uncross,,9, | The price matches the most volume | 9.00 matches 0, and 10.30 matches 50.
+      D | 25 | D,uncross,,10, | A tie goes to the smaller imbalance | 10.00 leaves an imbalance of 30, and 10.30 leaves 0.
+      E | 31 | E,uncross,,10.40, | A further tie goes to the price nearest the reference | 10.30 is nearer than 10.40 to 10.00.
+      F | 37 | F,uncross,,10.30,51 | The volume is no more than either side's quantity | At 10.30, 50 would buy and 50 would sell, so 50 match.
+      G | 43 | G,uncross,,10.30,49 | All that can match at the price is matched | At 10.30, 50 would buy and 50 would sell, so 50 match.
+      H | 47 | H,uncross,,, | An uncross needs a reference price | No reference price has been set, so there's no collar.
+      H | 49 | H,buy,<b>,1,1 | Open orders have different ids | An order with this id is still open.
+      H | 50 | H,cancel,z,, | Only an open order can be canceled | The order was never placed, or has filled, expired or been canceled in this replay.
+      """
+  })
+}
+
+test "the proposed rules decide what's rejected" with scenarios {
+  scenarios.run(main.main, () => {
+    (ann, session) = (sign_up("ann"), header + opening("A", "10.30,") + "A,continuous,,,")
+    for (fields, rejected) in [
+      (("collar", "300"), ""),
+      (("collar", "299"), "7"),
+      (("tick", "0.005"), "7"),
+      (("transitions", "pre_open>uncross"), "8"),
+    ] {
+      page = finished_page(ann, submit(ann, session, [fields]))
+      expect rows_in(page, "Rejections").map(row => copy row.split_text(" | ").list()[1]).join(" ")
+        == rejected
+    }
+  })
+}
+
+test "following the links lists every rejection once, however many there are" with scenarios {
+  scenarios.run(main.main, () => {
+    ann = sign_up("ann")
+    var path =
+      submit(ann, header + "A&B/C,cancel,x,,\n".repeat(1_700) + "Z,cancel,x,,\n".repeat(900))
+    var lines = List<Int?>(), page_count = 0
+    loop {
+      page = finished_page(ann, path)
+      page_count += 1
+      lines += rows_in(page, "Rejections").map(row => row.split_text(" | ").list()[1].to_int())
+      link = page.cut_text("<nav><a href='").1 else break
+      path = link.cut('#').0.replace("&amp;", "&")
+    }
+
+    expect page_count == 3 and lines == List.filled_by(2_600, i => some(i + 2))
+  })
+}
