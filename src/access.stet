@@ -7,6 +7,7 @@ import error
 import server/http
 import server/private_rows { Private, Reader }
 import server/saved_state { Operator, Tx }
+import ./replay { Event }
 import ./reports { Summary }
 import ./state { Review, State }
 
@@ -58,4 +59,15 @@ pub fn Viewer.reviews(self, state: State) -> List<(Text, Review)> {
 pub fn Viewer.summaries(self, state: State, id: Str) -> List<(Text, Summary?)> {
   rows = state.summaries.all().under((@reviewer(), id)).to_list()
   rows.map((((_, _, symbol), stored)) => (symbol, @own(stored)))
+}
+
+// Returns none if the symbol is still waiting.
+pub fn Viewer.summary(self, state: State, id: Str, symbol: Str) -> Summary? {
+  stored = error.found(state.summaries.get((@reviewer(), id, symbol)))
+  @own(stored)
+}
+
+pub fn Viewer.timeline_page(self, state: State, id: Str, symbol: Str, page: Int) -> List<Event> {
+  stored = error.found(state.timelines.get((@reviewer(), id, symbol, page)))
+  @own(stored)
 }

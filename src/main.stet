@@ -17,6 +17,7 @@ import ./layout
 import ./results
 import ./reviews
 import ./state { database }
+import ./timelines
 import ./uploads
 import ./workers
 
@@ -35,6 +36,7 @@ fn add_routes(edit router: http.Router<Text>) {
   accounts.add_routes(edit router)
   results.add_routes(edit router)
   reviews.add_routes(edit router)
+  timelines.add_routes(edit router)
   uploads.add_routes(edit router)
   workers.add_background(edit router)
   router.health("/healthz", () => true)

@@ -24,7 +24,10 @@ pub fn report_on(rules: Rules, messages: [Message]) -> Report {
     if event.outcome is :uncrossed(verdict) { verdict.chosen } else { none }
   })
 
-  pages = replayed.events.chunks(events_per_page).map(page => copy page)
+  // An empty timeline still has a first page.
+  var pages = replayed.events.chunks(events_per_page).map(page => copy page)
+  if pages.is_empty() { pages.push([]) }
+
   summary = Summary {
     message_count: messages.size,
     last_phase: replayed.last_phase,

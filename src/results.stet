@@ -8,6 +8,7 @@ import ./replay { Event }
 import ./reports { Summary }
 import ./state { Review, State, database }
 import ./ticks { Tick }
+import ./timelines
 import ./wording
 
 // A page of results stops at the first page of a timeline that brings it to this many.
@@ -27,7 +28,7 @@ fn show_results(caller: SignedIn<Text>, request: Request, id: Str, start: Start)
     content: Html = """
       {overview(id, review)}
       <h2>Symbols</h2>
-      {symbol_table(viewer.summaries(state, id), review.tick)}
+      {symbol_table(id, viewer.summaries(state, id), review.tick)}
       <h2 id="rejections">Rejections</h2>
       {rejection_table(id, rejections_from(state, viewer, id, start), review.tick)}
       """
@@ -69,7 +70,7 @@ fn overview(id: Str, review: Review) -> Html {
     """
 }
 
-fn symbol_table(summaries: [(Text, Summary?)], tick: Tick) -> Html {
+fn symbol_table(id: Str, summaries: [(Text, Summary?)], tick: Tick) -> Html {
   var rows = List<Html>()
   for (symbol, found) in summaries {
     summary = found else {
@@ -80,7 +81,7 @@ fn symbol_table(summaries: [(Text, Summary?)], tick: Tick) -> Html {
     last_uncross = summary.last_uncross.map(cross => wording.cross_text(cross, tick)) else ""
     class = if summary.rejection_count > 0 { "rejected" } else { "" }
     rows.push("""
-      <tr class="{class}"><td>{symbol}<td>{summary.message_count}<td>{summary.last_phase.title}
+      <tr class="{class}"><td>{timelines.link(id, symbol)}<td>{summary.message_count}<td>{summary.last_phase.title}
       <td>{summary.uncross_count}<td>{last_uncross}<td>{summary.continuous_volume}<td>{summary.rejection_count}</tr>
       """)
   }
@@ -98,7 +99,7 @@ fn rejection_table(id: Str, rejections: Rejections, tick: Tick) -> Html {
   for (symbol, event) in rejections.events {
     rejection = wording.rejection_in(event, tick) else panic("only rejections were kept")
     rows.push("""
-      <tr><td>{symbol}<td>{event.line}<td><code>{event.text}</code><td>{rejection.rule}<td>{rejection.detail}</tr>
+      <tr><td>{timelines.link(id, symbol)}<td>{event.line}<td><code>{event.text}</code><td>{rejection.rule}<td>{rejection.detail}</tr>
       """)
   }
 

@@ -57,7 +57,7 @@ pub fn rows_in(page: Str, heading: Str) -> List<Text> {
   rows = section.cut_text("</table>").0.split_text("</tr>").filter(row => row.contains("<td"))
   rows.map(row => {
     cells = row.split_text("<td").list()[1..].map(cell => visible_text("<td{cell}"))
-    cells.join(" | ")
+    copy cells.join(" | ").trim_end()
   })
 }
 

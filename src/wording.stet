@@ -76,3 +76,18 @@ fn collar_text(verdict: Verdict, tick: Tick) -> Text {
 pub fn cross_text(cross: Cross, tick: Tick) -> Text {
   "{cross.volume()} at {ticks.price_text(cross.price, tick)}"
 }
+
+pub fn states_text(event: Event) -> Text {
+  if event.from == event.to { event.to.title } else { "{event.from.title} → {event.to.title}" }
+}
+
+pub fn prices_text(event: Event, tick: Tick) -> Text {
+  match event.outcome {
+    :moved | :refused(_) => ""
+    :reference_set(price) => "The reference is {ticks.price_text(price, tick)}."
+    :uncrossed(verdict) => {
+      (chosen, collar) = (verdict.chosen, collar_text(verdict, tick))
+      "{cross_text(chosen, tick)} in {collar}, where {chosen.demand} would buy and {chosen.supply} would sell."
+    }
+  }
+}
