@@ -1,6 +1,8 @@
 // A review's results page, which has a line for each symbol and for each rejection.
 import markup
-import server/http { Request, Response, SignedIn }
+import sse
+import server/http { Anyone, Request, Response, SignedIn }
+import server/updates
 import server/verbs { Verbs }
 import ./access { Viewer }
 import ./layout
@@ -14,7 +16,13 @@ import ./wording
 // A page of results stops at the first page of a timeline that brings it to this many.
 const rejections_per_page = 1_000
 
-pub fn add_routes(edit router: http.Router<Text>) { router.read("GET /reviews/:id", show_results) }
+const live_script: Literal = embed "live.js"
+
+pub fn add_routes(edit router: http.Router<Text>) {
+  router.read("GET /reviews/:id", show_results)
+  router.stream("GET /reviews/:id/events", watch)
+  router.read("GET /live.js", (_: Anyone) => http.asset("text/javascript", live_script))
+}
 
 // Where the list of rejections begins: a symbol, and a page of its timeline.
 data Start is http.Query { from: Text = "", page: Int = 1 }
@@ -25,7 +33,7 @@ fn show_results(caller: SignedIn<Text>, request: Request, id: Str, start: Start)
   (name, content) = database.read(request, state => {
     viewer = access.viewer_for(caller)
     review = viewer.review(state, id)
-    content: Html = """
+    var content: Html = """
       {overview(id, review)}
       <h2>Symbols</h2>
       {symbol_table(id, viewer.summaries(state, id), review.tick)}
@@ -33,10 +41,22 @@ fn show_results(caller: SignedIn<Text>, request: Request, id: Str, start: Start)
       {rejection_table(id, rejections_from(state, viewer, id, start), review.tick)}
       """
 
+    if review.finished_count < review.symbol_count {
+      content.add("<script type='module' src='/live.js'></script>")
+    }
+
     (review.name, content)
   })
 
   layout.respond(name, content)
+}
+
+// Tells the page whenever another symbol has finished.
+fn watch(caller: SignedIn<Text>, edit out: http.Stream, request: Request, id: Str) {
+  options = updates.Options { final_event: sse.Event { name: "gone", data: "gone" } }
+  updates.notify_on_change(request, caller.id, edit out, options, () => {
+    some(access.viewer_for(caller).review(database.state(), id).finished_count)
+  })
 }
 
 fn rejections_from(state: State, viewer: Viewer, id: Str, start: Start) -> Rejections {

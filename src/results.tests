@@ -1,6 +1,6 @@
-import server/scenarios
+import server/scenarios { set_disk_fault }
 import ./main
-import ./scenes { finished_page, header, rows_in, sign_up, submit }
+import ./scenes { finished_page, header, rows_in, session_of, sign_up, submit }
 
 // 50 match from 9.50 to 10.60, with no imbalance from 10.30 to 10.59.
 fn opening(symbol: Str, print: Str) -> Text {
@@ -90,5 +90,32 @@ test "following the links lists every rejection once, however many there are" wi
     }
 
     expect page_count == 3 and lines == List.filled_by(2_600, i => some(i + 2))
+  })
+}
+
+test "the page is told as symbols finish, and fills in" with scenarios {
+  scenarios.run(main.main, () => {
+    ann = sign_up("ann")
+    set_disk_fault(:slow(100ms))  // Otherwise a replay takes no simulated time.
+    review = submit(ann, session_of(100))
+    live = ann.stream("{review}/events")
+
+    var waiting_counts = List<Int>(), page = ""
+    while waiting_counts.last() != some(0) {
+      expect live.next(10s).contains("changed")
+      page = ann.get(review).body
+      waiting = page.count(">waiting<")
+      expect rows_in(page, "Rejections").size == 100 - waiting
+      expect page.contains("/live.js") == (waiting > 0)
+      waiting_counts.push(waiting)
+    }
+
+    expect Set.of(waiting_counts).size >= 3
+    expect ann.get("/live.js").contains("EventSource")
+
+    _ = ann.post("{review}/delete", "", :form)
+    while not live.next(10s).contains("gone") {}
+    _ = live.wait_for_close(10s)
+    expect ann.stream("{review}/events").response.status() == 404
   })
 }
