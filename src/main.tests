@@ -1,9 +1,12 @@
 // These tests run the real server on a simulated network, disk and clock.
 import tasks
+import server/access_test { Customer }
+import server/request_search
+import server/two_worlds
 import server/scenarios {
   Reply, TestClient, anonymous, as_user, becomes_true, day, kill, set_disk_fault, start, wait,
 }
-import ./scenes { header, log_in, session_of, sign_up, submit, upload }
+import ./scenes { finished_page, header, log_in, session_of, sign_up, submit, upload }
 
 fn with_server(scenario: fn()) { scenarios.run(main, scenario) }
 
@@ -123,5 +126,42 @@ test "a reviewer's large upload doesn't hold up their own small one" with scenar
     _ = submit(ann, session_of(5))
     while not ann.get("/reviews").body.contains("<td>5 of 5<") {}
     expect finished_count(ann) < 100
+  })
+}
+
+// Creates a reviewer with a finished review. The next three tests find each route by themselves.
+fn set_up_customer(name: Str) -> Customer {
+  (owner, spare) = (sign_up(name), log_in(name))
+  review = submit(owner, "{header}{name},continuous,,,", name: "{name}.csv")
+  _ = finished_page(owner, review)
+  expect owner.get("{review}/timeline?symbol={name}").status() == 200
+  Customer { people: [owner], leavers: [(spare, spare.new_request("POST", "/logout", ""))] }
+}
+
+test "each route keeps reviewers apart" with scenarios {
+  set_time_limit(5m)
+  access_test.run(with_server, set_up_customer)
+}
+
+test "no sequence of requests breaks a rule" (seed: request_search.Seed) with scenarios {
+  set_time_limit(5m)
+  request_search.run(with_server, seed, set_up_customer)
+}
+
+test "nobody else can tell that Ann has uploaded a session" with scenarios {
+  set_time_limit(5m)
+  two_worlds.run(with_server, worlds => {
+    (ann, bo) = (set_up_customer("ann").people[0], set_up_customer("bo").people[0])
+    _ = worlds.secretly(owner: ann, outsiders: [bo, anonymous()], () => upload(ann, session_of(2)))
+  })
+}
+
+test "another site's form can't delete a review" with scenarios {
+  with_server(() => {
+    review = submit(sign_up("ann"), session_of(1))
+    var browser = anonymous().with_cookies()
+    _ = browser.post("/login", "name=ann&password=ann+password")
+    expect browser.post_cross_site("{review}/delete", "").status() == 403
+    expect browser.get(review).status() == 200
   })
 }

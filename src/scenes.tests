@@ -21,7 +21,7 @@ pub fn upload(
 ) -> Reply {
   var parts: List<multipart.Part> = [:file("session", name, "text/csv", session)]
   for (field, value) in fields { parts.push(:field(field, value)) }
-  form = multipart.encode(parts)
+  form = multipart.encode(parts) catch _ { panic("a test sends plain names") }
   client.with_header("content-type", form.content_type)
     .call_with_bytes("POST", "/reviews", form.body)
 }
