@@ -2,7 +2,13 @@
 """Tries the built server, for what a simulation can't show: real sockets, files and speed."""
 import http.client
 import os
+import random
 import subprocess
+import time
+
+HEADER = "symbol,type,order,price,quantity\n"
+MAX_MESSAGES = 500_000
+MAX_BYTES = 20_000_000
 
 
 def start():
@@ -15,17 +21,124 @@ def call(method, path, body=None, headers={}):
     connection = http.client.HTTPConnection("127.0.0.1", int(os.environ["PORT"]), timeout=120)
     connection.request(method, path, body, headers)
     reply = connection.getresponse()
-    return reply, reply.read()
+    return reply, reply.read().decode()
+
+
+class Reviewer:
+    def __init__(self, name):
+        form = {"content-type": "application/x-www-form-urlencoded"}
+        reply, _ = call("POST", "/join", f"name={name}&password=a+long+password", form)
+        self.cookie = {"cookie": reply.getheader("set-cookie").split(";")[0]}
+
+    def get(self, path):
+        reply, page = call("GET", path, headers=self.cookie)
+        assert reply.status == 200, (path, reply.status)
+        return page
+
+    def upload(self, session, status=303, **fields):
+        parts = [('session"; filename="day.csv', session), *fields.items()]
+        body = "".join(
+            f'--edge\r\ncontent-disposition: form-data; name="{name}"\r\n\r\n{value}\r\n'
+            for name, value in parts
+        )
+        headers = {**self.cookie, "content-type": "multipart/form-data; boundary=edge"}
+        reply, page = call("POST", "/reviews", body + "--edge--\r\n", headers)
+        assert reply.status == status, (reply.status, page[-300:])
+        return reply.getheader("location")
+
+    def is_finished(self, review):
+        return ">waiting<" not in self.get(review)
+
+    def wait_for(self, review):
+        deadline = time.monotonic() + 120
+        while not self.is_finished(review):
+            assert time.monotonic() < deadline, "the review didn't finish"
+            time.sleep(0.1)
+        return self.get(review)
+
+    def delete(self, review):
+        assert call("POST", review + "/delete", "", self.cookie)[0].status == 303
+
+
+def full_size(lines):
+    """Makes a session of as many messages and bytes as are allowed, by padding an unread column."""
+    assert len(lines) == MAX_MESSAGES
+    header = HEADER.replace("\n", ",note\n")
+    each, extra = divmod(MAX_BYTES - len(header) - sum(len(line) + 2 for line in lines), len(lines))
+    assert each >= 0
+    return header + "".join(f"{line},{'x' * (each + (i < extra))}\n" for i, line in enumerate(lines))
+
+
+def busy_day():
+    """500 symbols that each open, trade, halt and reopen."""
+    rng = random.Random(1)
+    controls = {0: "reference,,100,", 200: "uncross,,,", 201: "continuous,,,", 700: "halt,,,",
+                800: "imbalance,,,", 900: "uncross,,100,", 901: "continuous,,,"}
+
+    def order(i):
+        return f"{rng.choice(['buy', 'sell'])},{i},{rng.uniform(98, 102):.2f},{rng.randint(1, 500)}"
+
+    return [f"S{symbol},{controls.get(i) or order(i)}" for i in range(1_000) for symbol in range(500)]
+
+
+def deepest_book():
+    """The slowest symbol: every uncross searches the widest collar over the largest book."""
+    auctions = ["A,uncross,,,", "A,halt,,,"] * 100
+    count = MAX_MESSAGES - len(auctions) - 1
+    orders = [f"A,buy,{i},{i + 1},1" if i % 2 else f"A,sell,{i},{i + 600_000},1" for i in range(count)]
+    return ["A,reference,,50000000,"] + orders + auctions
+
+
+def most_rejections():
+    return ["A,continuous,,,"] * MAX_MESSAGES
+
+
+def most_symbols():
+    day = ["reference,,10,"] + ["uncross,,11,", "halt,,,"] * 49 + ["uncross,,11,"]
+    return [f"S{symbol},{message}" for symbol in range(5_000) for message in day]
+
+
+def try_largest_sessions(ann):
+    for make, fields, expected, last_page in [
+        (busy_day, {}, "500 of 500 symbols replayed", "S499&page=1"),
+        (deepest_book, {"collar": 10_000, "tick": "0.0001"}, "with 0 rejections", "A&page=1"),
+        (most_rejections, {}, "with 500,000 rejections", "A&page=1000"),
+        (most_symbols, {}, "with 250,000 rejections", "S4999&page=1"),
+    ]:
+        session = full_size(make())
+        began = time.monotonic()
+        review = ann.upload(session, **fields)
+        uploaded = time.monotonic()
+        page = ann.wait_for(review)
+        print(f"{make.__name__}: {uploaded - began:.1f} s to upload, {time.monotonic() - uploaded:.1f} s to replay")
+        assert expected in page, page[:1500]
+        ann.get(f"{review}/timeline?symbol={last_page}")
+        assert ann.get(review + "/session") == session
+        ann.delete(review)
+
+    ann.upload(session + "\n", status=413)
 
 
 def main():
     server = start()
     try:
-        assert call("GET", "/reviews")[0].status == 401
+        ann, bo = Reviewer("ann"), Reviewer("bob")
+        try_largest_sessions(ann)
+
+        # A small upload overtakes a large one, and the large one outlasts a kill.
+        large = ann.upload(full_size(most_symbols()))
+        bo.wait_for(bo.upload(HEADER + "A,halt,,,\n"))
+        assert not ann.is_finished(large), "the small upload waited for the large one"
+        server.kill()
+        server.wait()
+        server = start()
+        assert "with 250,000 rejections" in ann.wait_for(large)
+
         server.terminate()
         assert server.wait(15) == 0, "the server didn't stop cleanly"
     finally:
         server.kill()
 
 
-main()
+if __name__ == "__main__":
+    main()
