@@ -19,17 +19,24 @@ pub data Limits {
   uncrosses_per_symbol: Size = 100,
 }
 
-// Each symbol's messages, in the file's order.
-pub type Session = Map<Text, List<Message>>
+// The file's header and one symbol's lines, and the number that each of those lines has in the
+// file. Other writers wait while a session is saved, and this is much quicker to save than its
+// messages.
+pub data Excerpt { text: Text, line_numbers: List<Size> = [] }
+
+pub type Session = Map<Text, Excerpt>
 
 const columns: List<Text> = ["symbol", "type", "order", "price", "quantity"]
 
-// Fails with a 400 that names the first line that can't be read.
+// Checks every message, and splits the file by symbol. Fails with a 400 that names the first line
+// that can't be read.
 pub fn read_session(file: [u8], tick: Tick, limits: Limits = Limits {}) -> Session {
   var session: Session = Map(), uncrosses = Map<Text, Int>(), message_count = 0
   each_row(file, row => {
     (symbol, action) = (row.symbol(), row.action(tick))
-    session.get_or_insert(symbol, []).push(Message { line: row.line, text: row.text, action })
+    edit excerpt = session.get_or_insert_by(symbol, () => Excerpt { text: row.header })
+    excerpt.text.add("\n{row.text}")
+    excerpt.line_numbers.push(row.line)
     message_count += 1
     if action is :enter(:uncross, _) { uncrosses.increment(symbol) }
 
@@ -50,12 +57,26 @@ pub fn read_session(file: [u8], tick: Tick, limits: Limits = Limits {}) -> Sessi
   session
 }
 
+// This doesn't fail for an excerpt that `read_session` made with the same tick.
+pub fn Excerpt.messages(self, tick: Tick) -> List<Message> {
+  var messages = List<Message>()
+  each_row(@text, row => {
+    messages.push(Message {
+      line: @line_numbers[messages.size],
+      text: row.text,
+      action: row.action(tick),
+    })
+  })
+
+  messages
+}
+
 fn bad_line(line: Size, why: Sentence) -> error.Error { error.bad_request("Line {line}: {why}.") }
 
-type Row { line: Size, text: Str, cells: read csv.LineReader }
+type Row { header: Str, line: Size, text: Str, cells: read csv.LineReader }
 
 fn each_row(file: [u8], use_row: fn(Row) fails error.Error) {
-  var cells = csv.named_line_reader(','), line: Size = 0
+  var cells = csv.named_line_reader(','), line: Size = 0, header = ""
   for with_cr in file.split('\n') {
     line += 1
     text =
@@ -64,20 +85,16 @@ fn each_row(file: [u8], use_row: fn(Row) fails error.Error) {
       fail bad_line(line, "it's longer than {max_line_bytes} bytes")
     }
 
-    is_header = cells.names.is_empty()
     match cells.add_line(text) {
-      :row => use_row(Row { line, text, cells })
+      :row => use_row(Row { header, line, text, cells })
       :invalid(reason) => fail bad_line(line, reason.message())
-      :need_input => {
-        if cells.is_mid_row() { fail bad_line(line, "a quote isn't closed") }
-        if is_header
-            and not cells.names.is_empty()
-            and columns.any(name => not cells.names.has(name)) {
-          fail bad_line(
-            line,
-            "the header needs the columns symbol, type, order, price and quantity",
-          )
-        }
+      :need_input => if cells.is_mid_row() { fail bad_line(line, "a quote isn't closed") }
+    }
+
+    if line == 1 {
+      header = text
+      if columns.any(name => not cells.names.has(name)) {
+        fail bad_line(line, "the header needs the columns symbol, type, order, price and quantity")
       }
     }
   }

@@ -1,11 +1,18 @@
 const header = "symbol,type,order,price,quantity\n"
 
 fn problem_in(file: [u8], limits: Limits = Limits {}) -> Text {
-  _ = read_session(file, 0.01, limits) catch e { return e.public_message() }
+  session = read_session(file, 0.01, limits) catch e { return e.public_message() }
+  for _, excerpt in session {
+    messages = excerpt.messages(0.01) catch _ { panic("what was accepted can be read again") }
+    expect messages.size == excerpt.line_numbers.size
+  }
+
   ""
 }
 
-fn action_of(row: Str) -> Action { read_session(header + row, 0.01).values()[0][0].action }
+fn action_of(row: Str) -> Action {
+  read_session(header + row, 0.01).values()[0].messages(0.01)[0].action
+}
 
 expect action_of("A,buy,o1,10.05,7")
   == :place(Order { id: "o1", side: :buy, limit: 1005, quantity: 7 })
@@ -24,9 +31,9 @@ test "messages go to their symbols with their lines and their text, whatever the
   file = "\u{feff}time,type,symbol,quantity,price,order\r\n9:30,halt,B,,,\r\n\r\n9:31,halt,\"A\",,,\r\n9:29,uncross,B,,,"
   session = read_session(file, 0.01)
   expect session.keys() == ["B", "A"]
-  expect session.values()
-      .map(messages => messages.map(message => "{message.line} {message.text}").join("; "))
-    == ["2 9:30,halt,B,,,; 5 9:29,uncross,B,,,", `4 9:31,halt,"A",,,`]
+  expect session.values().map(
+    excerpt => excerpt.messages(0.01).map(message => "{message.line} {message.text}").join("; ")
+  ) == ["2 9:30,halt,B,,,; 5 9:29,uncross,B,,,", `4 9:31,halt,"A",,,`]
 }
 
 test "a line that can't be read is named" {
@@ -53,7 +60,7 @@ test "a line that can't be read is named" {
 expect problem_in(concat([header, [0xff]])) == "Line 2: it isn't UTF-8."
 expect problem_in(header + "A".repeat(1_001)) == "Line 2: it's longer than 1000 bytes."
 expect problem_in("symbol,type,order,quantity\nA,buy,o1,5").starts_with("Line 1: the header needs")
-expect problem_in("") == "The session has no messages."
+expect problem_in("").starts_with("Line 1: the header needs")
 expect problem_in(header) == "The session has no messages."
 
 test "a session may reach each limit, and not pass it" {

@@ -3,7 +3,8 @@ import server/attachments
 import server/private_rows { Private }
 import server/saved_state { Tx }
 import server/store { OnDisk, Table }
-import ./replay { Event, Message, Rules }
+import ./replay { Event, Rules }
+import ./sessions { Excerpt }
 import ./reports { Summary }
 import ./ticks { Tick }
 
@@ -30,7 +31,7 @@ pub type State {
   pub reviews: Table<ReviewKey, Private<Review>> = Table(),
 
   // The messages of each symbol that hasn't been replayed yet.
-  pub waiting: Table<SymbolKey, Private<List<Message>>, OnDisk> = Table(),
+  pub waiting: Table<SymbolKey, Private<Excerpt>, OnDisk> = Table(),
 
   // Every symbol has a row here, which is none while it's waiting.
   pub summaries: Table<SymbolKey, Private<Summary?>, OnDisk> = Table(),

@@ -30,7 +30,7 @@ fn a_review() -> Review {
 
 fn add_review(edit state: State, owner: Str, id: Str) {
   state.reviews.put((owner, id), Private(owner, a_review()))
-  state.waiting.put((owner, id, "ACME"), Private(owner, []))
+  state.waiting.put((owner, id, "ACME"), Private(owner, Excerpt { text: "" }))
   state.summaries.put((owner, id, "ACME"), Private(owner, none))
   state.timelines.put((owner, id, "ACME", 1), Private(owner, []))
 }

@@ -95,12 +95,14 @@ fn replay_symbol(operator: Operator, key: SymbolKey) {
   found = store.read_state(database.state(), state => {
     viewer = access.replayer_for(operator, reviewer)
     stored = state.waiting.get(key) else return none
-    Frozen.of((viewer.review(state, id).rules, copy viewer.own(stored)))
+    (viewer.review(state, id), copy viewer.own(stored))
   })
 
-  input = found else return  // The review was deleted, or an earlier try finished this symbol.
-  report = cores.compute(() => Frozen.of(reports.report_on(input.0, input.1)))
-    else fail error.unavailable("the replay was canceled")
+  // There's none if the review was deleted, or an earlier try finished this symbol.
+  (review, excerpt) = found else return
+  report = cores.compute(
+    () => Frozen.of(reports.report_on(review.rules, excerpt.messages(review.tick)))
+  ) else fail error.unavailable("the replay was canceled")
 
   database.change(authors.no_caller(), (state, tx) => {
     tx.act_for(operator, reviewer)
