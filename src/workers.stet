@@ -14,20 +14,26 @@ import server/jobs
 import server/private_rows { Private }
 import server/rules as authors
 import server/saved_state { Operator, Tx }
+import server/slots
 import server/store
 import server/work_queue
 import ./access
 import ./reports { Report }
 import ./state { ReviewKey, State, SymbolKey, database, max_reviews }
 
-const worker_count = 4
+// A replay isn't interrupted, and the slowest take seconds. So one reviewer never gets every
+// worker, and one review never gets all of its reviewer's.
+const worker_count = 8
+const workers_per_reviewer = 3
+const workers_per_review = 2
+
 const max_running_reviews = 512
 
 pub locked port Replays = work_queue.Queue<SymbolKey, ()>
 
 // There's room for every symbol that the running reviews can hand over.
 pub fn new_queue() -> work_queue.Queue<SymbolKey, ()> {
-  work_queue.new(max_running_reviews * worker_count, reserve: 0)
+  work_queue.new(max_running_reviews * workers_per_review, reserve: 0)
 }
 
 data Unfinished { reviewer: Text, review: Text }
@@ -74,14 +80,21 @@ fn finish_review(job: Unfinished) {
   )
 
   // A symbol that fails doesn't stop the others.
-  failures = tasks.map(keys, max_tasks: worker_count, key => {
-    work_queue.call(Replays, key) catch e { return some(e) }
+  failures = tasks.map(keys, max_tasks: workers_per_review, key => {
+    hand_over(key) catch e { return some(e) }
     none
   })
 
   for failure in failures {
     if failure is some(e) { fail e }
   }
+}
+
+// Waits until the symbol has been replayed.
+fn hand_over(key: SymbolKey) {
+  slots.run_when_free("replays for {key.0}", () => workers_per_reviewer, forever, () => {
+    work_queue.call(Replays, key)
+  }) else fail error.unavailable("the replay was canceled")
 }
 
 // The work queue gives turns to tenants, which are numbers other than 0. A saved job has none until
