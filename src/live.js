@@ -3,8 +3,16 @@ const events = new EventSource(location.pathname + "/events");
 let isStale = false;
 let isRefreshing = false;
 
+events.addEventListener("changed", catchUp);
+
+// The browser stops reconnecting once it's refused, as when the review has been deleted. The page
+// that's read then says why.
+events.addEventListener("error", () => {
+  if (events.readyState === EventSource.CLOSED) catchUp();
+});
+
 // One read at a time, so that an older page never replaces a newer one.
-events.addEventListener("changed", async () => {
+async function catchUp() {
   isStale = true;
   if (isRefreshing) return;
   isRefreshing = true;
@@ -14,10 +22,7 @@ events.addEventListener("changed", async () => {
     await new Promise((resume) => setTimeout(resume, 500));
   }
   isRefreshing = false;
-});
-
-// The review was deleted, and the page that's read now says so.
-events.addEventListener("gone", () => location.reload());
+}
 
 async function refresh() {
   const response = await fetch(location.href, { cache: "no-store" });

@@ -1,6 +1,5 @@
 // A review's results page, which has a line for each symbol and for each rejection.
 import markup
-import sse
 import server/http { Anyone, Request, Response, SignedIn }
 import server/updates
 import server/verbs { Verbs }
@@ -53,8 +52,7 @@ fn show_results(caller: SignedIn<Text>, request: Request, id: Str, start: Start)
 
 // Tells the page whenever another symbol has finished.
 fn watch(caller: SignedIn<Text>, edit out: http.Stream, request: Request, id: Str) {
-  options = updates.Options { final_event: sse.Event { name: "gone", data: "gone" } }
-  updates.notify_on_change(request, caller.id, edit out, options, () => {
+  updates.notify_on_change(request, caller.id, edit out, () => {
     some(access.viewer_for(caller).review(database.state(), id).finished_count)
   })
 }

@@ -114,7 +114,6 @@ test "the page is told as symbols finish, and fills in" with scenarios {
     expect ann.get("/live.js").contains("EventSource")
 
     _ = ann.post("{review}/delete", "", :form)
-    while not live.next(10s).contains("gone") {}
     _ = live.wait_for_close(10s)
     expect ann.stream("{review}/events").response.status() == 404
   })
