@@ -24,3 +24,25 @@ SPEC.md leaves these open. Each has the answer that the program gives today.
    server crashes on the way.
 6. A large upload doesn't hold up a small one.
 7. Nobody sees or changes another reviewer's sessions or reports.
+
+## Other rules
+- Any tick in the collar can be the uncross price, even one that no order names. Both ends of the
+  collar are inside it.
+- Orders fill by price and then by arrival, with market orders first. They're accepted in every state,
+  and match only in an uncross or in continuous trading.
+- What's left of a market order expires in continuous trading.
+- A rejected message changes nothing, except for a misprinted uncross. That gets one rejection, for
+  the first of these that it breaks: collar, volume, imbalance, nearness, printed quantity.
+- A printed quantity has to be all that matches at the price, and no less.
+- A move to the state that a symbol is already in is an undeclared transition.
+- An order whose id is still open is rejected, and so is a cancel of one that isn't. Under other rules
+  than the venue's, an order may have filled before the session cancels it.
+- A line that can't be read, or a price that's off the tick, refuses the whole upload with its line
+  number. One tick size covers every symbol in a review.
+- A line has at most 1,000 bytes. A symbol has 1 to 32 printable ASCII characters, and its case matters.
+  A price is at most 10^12 ticks, and an order at most 10^12 shares.
+- Uploading the same file again, with the same name and rules, leads to the review that's already there.
+- There are eight workers. A reviewer uses at most three and a review two, and a free one goes to the
+  reviewer who has fewest. A replay isn't interrupted, so if they're all busy, a newcomer waits for one
+  symbol. The slowest that the limits allow takes about 7 s of CPU time.
+- `DELETE /me` removes a reviewer, with all of their reviews.

@@ -45,7 +45,7 @@ spec fn is_lawful_history(transitions: Transitions, events: [Event]) -> Bool {
   }
 }
 
-pub fn replay(rules: Rules, messages: [Message]) -> Replayed {
+pub fn replay(rules: Rules, messages: [Message]) -> Replayed uses nothing {
   claim is_lawful_history(rules.transitions, result.events)
   claim result.last_phase == phase_after(result.events)
   claim every trading in 0..result.events.size {
