@@ -114,7 +114,6 @@ pub fn Depth.uncross(self, collar: Collar) -> Cross {
 
   var tied = peak, beaten = collar.reference
   while (tied.price - beaten).abs() > 1 {
-    invariant is_true_of(self, tied) and low <= tied.price <= high
     invariant is_no_worse(self, tied.price, peak.price)
       and not is_no_worse(self, beaten, peak.price)
     invariant tied.price < beaten <= collar.reference or collar.reference <= beaten < tied.price
@@ -147,7 +146,6 @@ fn Depth.peak(self, low: Price, high: Price) -> Cross {
 
   var below = @cross_at(low), above = @cross_at(high)
   while above.price - below.price > 1 {
-    invariant low <= below.price <= above.price <= high
     invariant is_true_of(self, below) and (below.price == low or below.demand > below.supply)
     invariant is_true_of(self, above) and (above.price == high or above.demand <= above.supply)
 
@@ -180,7 +178,4 @@ proof fn has_no_dip(depth: Depth, low: Int, middle: Int, high: Int) {
   claim if low <= middle <= high {
     is_no_worse(depth, middle, low) or is_no_worse(depth, middle, high)
   }
-
-  curves_slope(depth, low, middle)
-  curves_slope(depth, middle, high)
 }

@@ -90,6 +90,7 @@ pub proof fn no_uncross_without_a_call(
     any i in first..last { path[i] is :halt | :pre_open }
   }
 
+  // The prover can do without this step, which is here to say why the claim holds.
   stays_out_of_the_uncross(transitions, path, first, last)
 }
 
