@@ -165,3 +165,12 @@ test "another site's form can't delete a review" with scenarios {
     expect browser.get(review).status() == 200
   })
 }
+
+// The events hold none of a reviewer's text, so the test of every route couldn't see them leak.
+test "nobody else can watch a review's progress" with scenarios {
+  with_server(() => {
+    review = submit(sign_up("ann"), session_of(1))
+    expect sign_up("bo").stream("{review}/events").response.status() == 404
+    expect anonymous().stream("{review}/events").response.status() == 401
+  })
+}
