@@ -38,6 +38,18 @@ spec fn has_fault(depth: Depth, collar: Collar, print: Print, best: Int, fault: 
   }
 }
 
+// The order that NOTES.md gives. It's written out, so that reordering Fault's cases can't change
+// it.
+spec fn place_in_order(fault: Fault) -> Int {
+  match fault {
+    :outside_collar => 1
+    :less_volume => 2
+    :larger_imbalance => 3
+    :farther_from_reference => 4
+    :overfilled | :underfilled => 5
+  }
+}
+
 pub fn judge(depth: Depth, collar: Collar, print: Print?) -> Verdict {
   claim result.collar == collar
   claim auction.is_best(depth, collar, result.chosen.price)
@@ -51,6 +63,20 @@ pub fn judge(depth: Depth, collar: Collar, print: Print?) -> Verdict {
 
   claim if print is some(printed) and result.misprint is some(misprint) {
     has_fault(depth, collar, printed, result.chosen.price, misprint.fault)
+  }
+
+  // Of the rules that it breaks, the first is the one that's named.
+  claim if print is some(printed) and result.misprint is some(misprint) {
+    every other: Fault {
+      if place_in_order(other) < place_in_order(misprint.fault) {
+        not has_fault(depth, collar, printed, result.chosen.price, other)
+      }
+    }
+  }
+
+  // The figures that explain a rejection are the book's, at the printed price.
+  claim if print is some(printed) and result.misprint is some(misprint) {
+    misprint.at.price == printed.price and auction.is_true_of(depth, misprint.at)
   }
 
   // Nobody is told that they traded more than was bid, or more than was offered.

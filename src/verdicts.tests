@@ -23,3 +23,10 @@ expect fault_of(Print { price: 100 }) == :larger_imbalance
 expect fault_of(Print { price: 104 }) == :farther_from_reference
 expect fault_of(Print { price: 103, volume: 51 }) == :overfilled
 expect fault_of(Print { price: 103, volume: 49 }) == :underfilled
+
+test "a print that breaks several rules is rejected for the first" {
+  expect fault_of(Print { price: 89, volume: 51 }) == :outside_collar
+  expect fault_of(Print { price: 90, volume: 51 }) == :less_volume
+  expect fault_of(Print { price: 106, volume: 51 }) == :larger_imbalance
+  expect fault_of(Print { price: 104, volume: each(49, 51) }) == :farther_from_reference
+}
