@@ -1,13 +1,19 @@
 import random
 import ./auction { Cross }
+import ./phases { Move }
 import ./slow_model { Model }
+import ./wording
 
 fn standard_rules() -> Rules {
   Rules { transitions: Transitions.parse(phases.standard_transitions), collar: 1_000 }
 }
 
 fn numbered(actions: [Action]) -> List<Message> {
-  List.filled_by(actions.size, i => Message { line: i + 1, text: "", action: actions[i] })
+  List.filled_by(actions.size, i => Message {
+    line: i + 1,
+    text: "message {i + 1}",
+    action: actions[i],
+  })
 }
 
 fn run(actions: [Action]) -> Replayed { replay(standard_rules(), numbered(actions)) }
@@ -66,7 +72,7 @@ test "an undeclared transition is rejected, and the symbol stays where it was" {
   expect day.rejected_lines() == [4, 6]
   expect day.events[3] == Event {
     line: 4,
-    text: "",
+    text: "message 4",
     from: :continuous,
     to: :continuous,
     outcome: :refused(:undeclared(:uncross)),
@@ -126,10 +132,27 @@ fn random_action(edit rng: random.Rng) -> Action {
   }
 }
 
-test "a replay agrees with the slow model, under any rules" (
+// Replays 200 random messages, and expects the same events as the slow model gives.
+fn checked_replay(rules: Rules, seed: u64) -> Replayed {
+  var rng = random.new(seed), model = Model { moves: rules.transitions.moves, collar: rules.collar }
+  messages = numbered(List.filled_by(200, _ => random_action(edit rng)))
+  var expected = List<Event>()
+  for message in messages {
+    from = model.phase
+    outcome = model.apply(message.action) else continue
+    expected.push(Event { line: message.line, text: message.text, from, to: model.phase, outcome })
+  }
+
+  day = replay(rules, messages)
+  expect day.events == expected
+  expect day.last_phase == model.phase and day.continuous_volume == model.continuous_volume
+  day
+}
+
+test "a replay agrees with the slow model, under the standard transitions and a few more" (
   seed: u64,
   collar: BasisPoints,
-  proposed: List<phases.Move>,
+  proposed: List<Move>,
 ) {
   transitions = Transitions.of(
     standard_rules().transitions.moves + proposed.first_items(2)
@@ -137,15 +160,42 @@ test "a replay agrees with the slow model, under any rules" (
     standard_rules().transitions
   }
 
-  var rng = random.new(seed), model = Model { moves: transitions.moves, collar }
-  actions = List.filled_by(200, _ => random_action(edit rng))
-  var rejected = List<Size>()
-  for i, action in actions {
-    if not model.accepts(action) { rejected.push(i + 1) }
+  _ = checked_replay(Rules { transitions, collar }, seed)
+}
+
+// Any set that a reviewer may propose can come out of this.
+fn random_transitions(edit rng: random.Rng) -> Transitions {
+  tenths = 1 + rng.below(9)
+  loop {
+    var moves = List<Move>()
+    for from in Phase.all {
+      for to in Phase.all {
+        if from != to and rng.below(10) < tenths { moves.push(Move { from, to }) }
+      }
+    }
+
+    return Transitions.of(moves) catch :shortcut { continue }
+  }
+}
+
+test "a replay agrees with the slow model, under any rules" (seed: u64, collar: BasisPoints) {
+  var rng = random.new(seed)
+  for i in 0..5 {
+    _ = checked_replay(Rules { transitions: random_transitions(edit rng), collar }, seed +% u64(i))
+  }
+}
+
+// Otherwise the two tests above could pass without ever meeting some rule.
+test "the random sessions make every possible transition, and break every rule" {
+  var rng = random.new(1), moves = Set<(Phase, Phase)>(), broken = Set<Text>()
+  for seed in 0..100 {
+    rules = Rules { transitions: random_transitions(edit rng), collar: 1_500 }
+    for event in checked_replay(rules, u64(seed)).events {
+      if event.from != event.to { moves.add((event.from, event.to)) }
+      if wording.rejection_in(event, 0.01) is some(rejection) { broken.add(rejection.rule) }
+    }
   }
 
-  day = replay(Rules { transitions, collar }, numbered(actions))
-  expect day.rejected_lines() == rejected
-  expect day.crosses().map(cross => (Int(cross.price), Int(cross.volume()))) == model.uncrosses
-  expect day.last_phase == model.phase and day.continuous_volume == model.continuous_volume
+  // Of the 20 moves between two states, only continuous>uncross can never be declared.
+  expect moves.size == 19 and broken.size == 10
 }

@@ -1,8 +1,10 @@
 // A slow and obvious replay, written from SPEC.md and NOTES.md. It shares the real one's types, and
 // calls none of its functions. It keeps orders in one list, and tries every price.
+import ./auction { BasisPoints, Collar, Cross, Price }
 import ./book { Side }
 import ./phases { Move, Phase }
-import ./replay { Action }
+import ./replay { Action, Outcome }
+import ./verdicts { Fault, Misprint, Print, Verdict }
 
 // Every price in a session for the model is at most half of this, so no collar goes past it.
 const highest_price = 60
@@ -11,22 +13,27 @@ data Open { id: Text, side: Side, limit: Int?, left: Int }
 
 pub data Model {
   moves: List<Move>,
-  collar: Int,
+  collar: BasisPoints,
   phase: Phase = :pre_open,
-  reference: Int? = none,
+  reference: Price? = none,
   orders: List<Open> = [],
-  uncrosses: List<(Int, Int)> = [],  // The price and the volume of each.
   continuous_volume: Int = 0,
 }
 
-// Returns false if the message is rejected.
-pub fn Model.accepts(edit self, action: Action) -> Bool {
-  var is_accepted = true
+// Returns what the report says of the message, which is nothing for an accepted order or cancel.
+pub fn Model.apply(edit self, action: Action) -> Outcome? {
+  var outcome: Outcome? = none
   match action {
-    :set_reference(price) => @reference = price
-    :cancel(id) => _ = @orders.remove(@orders.find_where(open => open.id == id) else return false)
+    :set_reference(price) => {
+      @reference = price
+      outcome = :reference_set(price)
+    }
+    :cancel(id) => {
+      at = @orders.find_where(open => open.id == id) else return :refused(:order_not_open)
+      _ = @orders.remove(at)
+    }
     :place(order) => {
-      if @orders.any(open => open.id == order.id) { return false }
+      if @orders.any(open => open.id == order.id) { return :refused(:duplicate_order) }
       @orders.push(Open {
         id: order.id,
         side: order.side,
@@ -35,12 +42,11 @@ pub fn Model.accepts(edit self, action: Action) -> Bool {
       })
     }
     :enter(phase, print) => {
-      if not @moves.has(Move { from: @phase, to: phase }) { return false }
+      if not @moves.has(Move { from: @phase, to: phase }) { return :refused(:undeclared(phase)) }
+      outcome = :moved
       if phase == :uncross {
-        (price, volume) = @uncross(@reference else return false)
-        if print is some(printed) {
-          is_accepted = printed.price == price and (printed.volume else volume) == volume
-        }
+        reference = @reference else return :refused(:no_reference)
+        outcome = :uncrossed(@uncross(reference, print))
       }
 
       @phase = phase
@@ -48,7 +54,7 @@ pub fn Model.accepts(edit self, action: Action) -> Bool {
   }
 
   if @phase == :continuous { @trade() }
-  is_accepted
+  outcome
 }
 
 fn Open.trades_at(self, price: Int) -> Bool {
@@ -60,24 +66,55 @@ fn Model.quantity_at(self, side: Side, price: Int) -> Int {
   @orders.sum(open => if open.side == side and open.trades_at(price) { open.left } else { 0 })
 }
 
-fn Model.uncross(edit self, reference: Int) -> (Int, Int) {
-  var ranked = List<(Int, Int, Int, Int)>()
+fn Model.cross_at(self, price: Price) -> Cross {
+  Cross { price, demand: @quantity_at(:buy, price), supply: @quantity_at(:sell, price) }
+}
+
+// How well a price in the collar does. Less is better, and an earlier field counts for more.
+data Score { lost_volume: Int, imbalance: Int, distance: Int }
+Score is Ordered
+
+// Returns none for a price outside the collar.
+fn Model.score(self, reference: Price, price: Price) -> Score? {
+  distance = (price - reference).abs()
+  if distance * 10_000 > reference * @collar { return none }
+  (bought, sold) = (@quantity_at(:buy, price), @quantity_at(:sell, price))
+  Score { lost_volume: -min(bought, sold), imbalance: (bought - sold).abs(), distance }
+}
+
+fn Model.uncross(edit self, reference: Price, print: Print?) -> Verdict {
+  var ranked = List<(Score, Price)>()
   for price in 1..=highest_price {
-    away = (price - reference).abs()
-    if away * 10_000 > reference * @collar { continue }
-    (bought, sold) = (@quantity_at(:buy, price), @quantity_at(:sell, price))
-    ranked.push((-min(bought, sold), (bought - sold).abs(), away, price))
+    ranked.push((@score(reference, price) else continue, price))
   }
 
   ranked.sort()
-  (lost, imbalance, distance, best) = ranked[0]
+  (best, price) = ranked[0]
 
   // SPEC.md has no fourth tie-break, and never needs one.
-  expect ranked.count(rank => (rank.0, rank.1, rank.2) == (lost, imbalance, distance)) == 1
+  expect ranked.count(((score, _)) => score == best) == 1
 
-  for _ in 0..-lost { expect @match_one_share(best) }
-  @uncrosses.push((best, -lost))
-  (best, -lost)
+  var misprint: Misprint? = none
+  if print is some(printed) and @fault_in(printed, reference, best) is some(fault) {
+    misprint = Misprint { fault, at: @cross_at(printed.price) }
+  }
+
+  chosen = @cross_at(price)
+  for _ in 0..-best.lost_volume { expect @match_one_share(price) }
+  Verdict { collar: Collar { reference, width: @collar }, chosen, misprint }
+}
+
+fn Model.fault_in(self, print: Print, reference: Price, best: Score) -> Fault? {
+  score = @score(reference, print.price) else return :outside_collar
+  if score.lost_volume != best.lost_volume { return :less_volume }
+  if score.imbalance != best.imbalance { return :larger_imbalance }
+  if score.distance != best.distance { return :farther_from_reference }
+
+  match ((try print.volume) + best.lost_volume).sign() {
+    1 => :overfilled
+    -1 => :underfilled
+    else => none
+  }
 }
 
 fn Model.trade(edit self) {
