@@ -1,6 +1,7 @@
 // One symbol's open orders, which fill in order of price and then of arrival.
 import sorted { SortedMap }
 import ./auction { Depth, Interest, Limit, Price, Quantity, max_price }
+import ./priority
 
 pub type Side = buy | sell
 
@@ -11,7 +12,7 @@ pub data Order { id: Text, side: Side, limit: Price?, quantity: Quantity }
 data Rank { by_price: Int, arrival: Int }
 Rank is Ordered
 
-data Resting { id: Text, interest: Interest }
+pub data Resting { id: Text, interest: Interest }
 
 type Queue = SortedMap<Rank, Resting>
 
@@ -20,6 +21,44 @@ pub type Book {
   asks: Queue = SortedMap(),
   places: Map<Text, (Side, Rank)> = Map(),
   arrivals: Int = 0,
+}
+  claim is_ranked(:buy, @bids) and is_ranked(:sell, @asks)
+
+spec fn is_ranked(side: Side, queue: Queue) -> Bool {
+  queue.is_valid() and every entry in queue.entries() {
+    entry.key.by_price
+      == if side == :buy { -entry.value.interest.limit } else { entry.value.interest.limit }
+  }
+}
+
+// A side's open orders, in the order that they'd fill.
+pub spec fn Book.orders(self, side: Side) -> [Resting] {
+  claim priority.is_in_price_order(side, result)
+
+  (if side == :buy { @bids } else { @asks }).entries().map(entry => entry.value)
+}
+
+pub spec fn Book.open_interest(self) -> Depth {
+  claim every price: Int {
+    auction.demand_at(result, price) == priority.shares_at(:buy, @orders(:buy), price)
+      and auction.supply_at(result, price) == priority.shares_at(:sell, @orders(:sell), price)
+  }
+
+  Depth {
+    bids: @bids.entries().map(entry => entry.value.interest),
+    asks: @asks.entries().map(entry => entry.value.interest),
+  }
+}
+
+// Each side lost `volume` shares from its front, and none from an order whose limit rules out
+// `price`.
+pub spec fn is_executed(before: Book, after: Book, price: Int, volume: Int) -> Bool {
+  every side: Side {
+    (was, now) = (before.orders(side), after.orders(side))
+    now == priority.filled(was, volume)
+      and priority.shares(now) == priority.shares(was) - volume
+      and priority.out_of_reach(side, now, price) == priority.out_of_reach(side, was, price)
+  }
 }
 
 pub fn Book.new() -> Book { Book {} }
@@ -54,6 +93,8 @@ pub fn Book.cancel(edit self, id: Str) -> Bool {
 }
 
 pub fn Book.depth(self) -> Depth {
+  claim result == @open_interest()
+
   Depth {
     bids: @bids.iter().map((_, order) => order.interest),
     asks: @asks.iter().map((_, order) => order.interest),
@@ -62,14 +103,44 @@ pub fn Book.depth(self) -> Depth {
 
 // Fills `volume` from the front of each side, which has to have that much.
 pub fn Book.execute(edit self, volume: Size) {
-  for side in Side.all {
-    var left = volume
-    while left > 0 {
-      front = @front(side) else panic("each side has the volume that's executed")
-      filled = min(left, front.quantity)
-      @fill_front(side, filled)
-      left -= filled
+  proved require every side: Side { volume <= priority.shares(@orders(side)) }
+  claim every side: Side {
+    @orders(side) == priority.filled((old self).orders(side), volume)
+  }
+
+  claim every price: Int {
+    if volume <= auction.volume_at((old self).open_interest(), price) {
+      is_executed(old self, self, price, volume)
     }
+  } by {
+    if volume <= auction.volume_at((old self).open_interest(), price) {
+      priority.fill_keeps_to_limits(:buy, (old self).orders(:buy), price, volume)
+      priority.fill_keeps_to_limits(:sell, (old self).orders(:sell), price, volume)
+    }
+  }
+
+  claim never panics
+
+  @fill(:buy, volume)
+  @fill(:sell, volume)
+}
+
+fn Book.fill(edit self, side: Side, volume: Size) {
+  proved require volume <= priority.shares(@orders(side))
+  claim @orders(side) == priority.filled((old self).orders(side), volume)
+  claim if side == :buy { identical(@asks, old @asks) } else { identical(@bids, old @bids) }
+
+  var left = volume
+  while left > 0 {
+    invariant left <= priority.shares(@orders(side))
+    invariant priority.filled(@orders(side), left)
+      == priority.filled((old self).orders(side), volume)
+    invariant if side == :buy { identical(@asks, old @asks) } else { identical(@bids, old @bids) }
+
+    front = @front(side) else panic("each side has the volume that's executed")
+    filled = min(left, front.quantity)
+    @fill_front(side, filled)
+    left -= filled
   }
 }
 
@@ -93,6 +164,10 @@ pub fn Book.trade(edit self) -> Size {
 fn Book.front(self, side: Side) -> Interest? { @queue(side).first()?.value.interest }
 
 fn Book.fill_front(edit self, side: Side, quantity: Int) {
+  proved require @orders(side).size > 0 and 0 < quantity <= @orders(side)[0].interest.quantity
+  claim @orders(side) == priority.filled((old self).orders(side), quantity)
+  claim if side == :buy { identical(@asks, old @asks) } else { identical(@bids, old @bids) }
+
   rank = @queue(side).first()?.key else panic("the side has an order")
   edit order = @queue(side).get(rank) else panic("the side has its first order")
   if quantity < order.interest.quantity {
@@ -103,6 +178,9 @@ fn Book.fill_front(edit self, side: Side, quantity: Int) {
 }
 
 fn Book.remove_front(edit self, side: Side) {
+  claim [(old self).orders(side)[0]] + @orders(side) == (old self).orders(side)
+  claim if side == :buy { identical(@asks, old @asks) } else { identical(@bids, old @bids) }
+
   removed = @queue(side).pop_first() else panic("the side has an order")
   _ = @places.swap_remove(removed.value.id)
 }

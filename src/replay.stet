@@ -117,6 +117,15 @@ fn Market.enter(edit self, rules: Rules, phase: Phase, print: Print?) -> Outcome
         == verdicts.judge((old @book).depth(), Collar { reference, width: rules.collar }, print)
   }
 
+  claim if result is :uncrossed(verdict) {
+    book.is_executed(
+      old @book,
+      @book,
+      verdict.chosen.price,
+      min(verdict.chosen.demand, verdict.chosen.supply),
+    )
+  }
+
   if not rules.transitions.allows(@phase, phase) { return :refused(:undeclared(phase)) }
   if phase != :uncross {
     @phase = phase

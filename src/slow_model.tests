@@ -84,9 +84,7 @@ fn Model.score(self, reference: Price, price: Price) -> Score? {
 
 fn Model.uncross(edit self, reference: Price, print: Print?) -> Verdict {
   var ranked = List<(Score, Price)>()
-  for price in 1..=highest_price {
-    ranked.push((@score(reference, price) else continue, price))
-  }
+  for price in 1..=highest_price { ranked.push((@score(reference, price) else continue, price)) }
 
   ranked.sort()
   (best, price) = ranked[0]

@@ -1,0 +1,62 @@
+// What NOTES.md says of one side of the book, as a plain list of its orders in the order that they
+// fill. This is only for the proofs, and the code never calls it.
+import ./auction { Interest }
+import ./book { Resting, Side }
+
+// Whether an order with this limit may trade at `price`.
+pub spec fn allows(side: Side, limit: Int, price: Int) -> Bool {
+  if side == :buy { price <= limit } else { price >= limit }
+}
+
+// Whether no order is behind one with a worse limit.
+pub spec fn is_in_price_order(side: Side, orders: [Resting]) -> Bool {
+  every later in 0..orders.size {
+    every earlier in 0..later {
+      allows(side, orders[earlier].interest.limit, orders[later].interest.limit)
+    }
+  }
+}
+
+pub spec fn shares(orders: [Resting]) -> Int { orders.sum(order => order.interest.quantity) }
+
+// The shares that may trade at `price`.
+pub spec fn shares_at(side: Side, orders: [Resting], price: Int) -> Int {
+  orders.sum(order => if allows(side, order.interest.limit, price) {
+    order.interest.quantity
+  } else {
+    0
+  })
+}
+
+// The orders whose limit rules out `price`.
+pub spec fn out_of_reach(side: Side, orders: [Resting], price: Int) -> [Resting] {
+  orders.filter(order => not allows(side, order.interest.limit, price))
+}
+
+// What's left once `volume` shares have been taken from the front.
+pub spec fn filled(orders: [Resting], volume: Int) -> [Resting] {
+  if volume <= 0 or orders.size == 0 { return orders }
+  Resting { id, interest } = orders[0]
+  if volume >= interest.quantity { return filled(orders[1..], volume - interest.quantity) }
+  [Resting { id, interest: Interest { ..interest, quantity: interest.quantity - volume } }]
+    + orders[1..]
+}
+
+// A fill that's within the shares on offer at a price takes exactly its volume, and takes nothing
+// from an order whose limit rules that price out.
+pub proof fn fill_keeps_to_limits(side: Side, orders: [Resting], price: Int, volume: Int) {
+  require is_in_price_order(side, orders) and 0 <= volume <= shares_at(side, orders, price)
+  claim shares(filled(orders, volume)) == shares(orders) - volume
+  claim out_of_reach(side, filled(orders, volume), price) == out_of_reach(side, orders, price)
+
+  if volume > 0 and orders.size > 0 {
+    prove if not allows(side, orders[0].interest.limit, price) {
+      shares_at(side, orders, price) == 0
+    }
+
+    prove orders == [orders[0]] + orders[1..]
+    if volume >= orders[0].interest.quantity {
+      fill_keeps_to_limits(side, orders[1..], price, volume - orders[0].interest.quantity)
+    }
+  }
+}
