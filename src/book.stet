@@ -1,4 +1,6 @@
 // One symbol's open orders, which fill in order of price and then of arrival.
+part proofs/book
+
 import sorted { SortedMap }
 import ./auction { Depth, Interest, Limit, Price, Quantity, max_price }
 import ./priority
@@ -22,12 +24,21 @@ pub type Book {
   places: Map<Text, (Side, Rank)> = Map(),
   arrivals: Int = 0,
 }
-  claim is_ranked(:buy, @bids) and is_ranked(:sell, @asks)
+  claim is_ranked(:buy, @bids, @arrivals) and is_ranked(:sell, @asks, @arrivals)
 
-spec fn is_ranked(side: Side, queue: Queue) -> Bool {
+  // `places` has every open order, and nothing else.
+  claim every entry in @bids.entries() { @places.get(entry.value.id) == (Side.buy, entry.key) }
+  claim every entry in @asks.entries() { @places.get(entry.value.id) == (Side.sell, entry.key) }
+  claim every id, place in @places {
+    (if place.0 == :buy { @bids } else { @asks }).value_of(place.1) is some(order)
+      and order.id == id
+  }
+
+spec fn is_ranked(side: Side, queue: Queue, arrivals: Int) -> Bool {
   queue.is_valid() and every entry in queue.entries() {
-    entry.key.by_price
-      == if side == :buy { -entry.value.interest.limit } else { entry.value.interest.limit }
+    entry.key.arrival < arrivals
+      and entry.key.by_price
+        == if side == :buy { -entry.value.interest.limit } else { entry.value.interest.limit }
   }
 }
 
@@ -61,7 +72,38 @@ pub spec fn is_executed(before: Book, after: Book, price: Int, volume: Int) -> B
   }
 }
 
-pub fn Book.new() -> Book { Book {} }
+pub spec fn Book.is_open(self, id: Str) -> Bool {
+  priority.has_id(@orders(:buy), id) or priority.has_id(@orders(:sell), id)
+}
+
+// A market order may trade at any price, and ranks ahead of every limit.
+pub spec fn at_rest(order: Order) -> Resting {
+  limit = order.limit else if order.side == :buy { max_price + 1 } else { 0 }
+  Resting { id: order.id, interest: Interest { limit, quantity: order.quantity } }
+}
+
+pub spec fn is_added(before: Book, after: Book, order: Order) -> Bool {
+  every side: Side {
+    after.orders(side)
+      == if side == order.side {
+        priority.joined(side, before.orders(side), at_rest(order))
+      } else {
+        before.orders(side)
+      }
+  }
+}
+
+pub spec fn is_canceled(before: Book, after: Book, id: Str) -> Bool {
+  every side: Side {
+    after.orders(side) == priority.canceled(before.orders(side), id)
+  }
+}
+
+pub fn Book.new() -> Book {
+  claim every side: Side { result.orders(side).is_empty() }
+
+  Book {}
+}
 
 table market_limit(side: Side) -> Limit {
   :buy  => max_price + 1
@@ -74,20 +116,32 @@ fn Book.queue(self, side: Side) -> edit Queue {
 
 // Adds an order without matching it. Returns false if an open order has its id.
 pub fn Book.add(edit self, order: Order) -> Bool {
+  claim result == not (old self).is_open(order.id)
+  claim if result { is_added(old self, self, order) } else { identical(self, old self) }
+
   if @places.has(order.id) { return false }
 
   limit: Limit = order.limit else market_limit(order.side)
   rank = Rank { by_price: if order.side is :buy { -limit } else { limit }, arrival: @arrivals }
+  resting = Resting { id: order.id, interest: Interest { limit, quantity: order.quantity } }
+  proof put_joins_the_queue(order.side, @queue(order.side), sorted.Entry {
+    key: rank,
+    value: resting,
+  })
+
   @arrivals += 1
   @places[order.id] = (order.side, rank)
-  _ = @queue(order.side)
-    .put(rank, Resting { id: order.id, interest: Interest { limit, quantity: order.quantity } })
+  _ = @queue(order.side).put(rank, resting)
   true
 }
 
 // Returns false if no open order has this id.
 pub fn Book.cancel(edit self, id: Str) -> Bool {
+  claim result == (old self).is_open(id)
+  claim is_canceled(old self, self, id)
+
   (side, rank) = @places.swap_remove(id) else return false
+  proof removal_cancels(if side == :buy { @bids } else { @asks }, rank, id)
   _ = @queue(side).remove(rank)
   true
 }

@@ -33,6 +33,16 @@ pub spec fn out_of_reach(side: Side, orders: [Resting], price: Int) -> [Resting]
   orders.filter(order => not allows(side, order.interest.limit, price))
 }
 
+pub spec fn has_id(orders: [Resting], id: Str) -> Bool { any order in orders { order.id == id } }
+
+// A new order goes behind all those with a limit as good as its own, and ahead of the rest.
+pub spec fn joined(side: Side, orders: [Resting], new: Resting) -> [Resting] {
+  limit = new.interest.limit
+  orders.filter(order => allows(side, order.interest.limit, limit)) + [new] + out_of_reach(side, orders, limit)
+}
+
+pub spec fn canceled(orders: [Resting], id: Str) -> [Resting] { orders.filter(order => order.id != id) }
+
 // What's left once `volume` shares have been taken from the front.
 pub spec fn filled(orders: [Resting], volume: Int) -> [Resting] {
   if volume <= 0 or orders.size == 0 { return orders }

@@ -1,0 +1,49 @@
+// Lemmas that tie the book's sorted maps to the plain lists of priority.stet.
+part of book
+
+proof fn put_joins_the_queue(side: Side, queue: Queue, entry: sorted.Entry<Rank, Resting>) {
+  require is_ranked(side, queue, entry.key.arrival)
+  require entry.key.by_price
+    == if side == :buy { -entry.value.interest.limit } else { entry.value.interest.limit }
+  claim sorted.with_entry(queue.entries(), entry).map(each => each.value)
+    == priority.joined(side, queue.entries().map(each => each.value), entry.value)
+
+  all = queue.entries()
+  orders = all.map(each => each.value)
+  at = sorted.count_below(all, entry.key)
+  limit = entry.value.interest.limit
+  splits_at_rank(all, entry.key)
+  prove sorted.count_up_to(all, entry.key) == at
+  prove sorted.with_entry(all, entry) == all[..at] + [entry] + all[at..]
+  prove orders == orders[..at] + orders[at..]
+  filter_all(orders[..at], order => priority.allows(side, order.interest.limit, limit))
+  filter_none(orders[at..], order => priority.allows(side, order.interest.limit, limit))
+  filter_none(orders[..at], order => not priority.allows(side, order.interest.limit, limit))
+  filter_all(orders[at..], order => not priority.allows(side, order.interest.limit, limit))
+  prove priority.joined(side, orders, entry.value) == orders[..at] + [entry.value] + orders[at..]
+}
+
+proof fn removal_cancels(queue: Queue, rank: Rank, id: Str) {
+  require queue.is_valid()
+  require every entry in queue.entries() { (entry.key == rank) == (entry.value.id == id) }
+  claim sorted.without_key(queue.entries(), rank).map(each => each.value)
+    == priority.canceled(queue.entries().map(each => each.value), id)
+
+  all = queue.entries()
+  orders = all.map(each => each.value)
+  (from, to) = (sorted.count_below(all, rank), sorted.count_up_to(all, rank))
+  splits_at_rank(all, rank)
+  prove sorted.without_key(all, rank) == all[..from] + all[to..]
+  prove orders == orders[..from] + orders[from..to] + orders[to..]
+  filter_all(orders[..from], order => order.id != id)
+  filter_none(orders[from..to], order => order.id != id)
+  filter_all(orders[to..], order => order.id != id)
+  prove priority.canceled(orders, id) == orders[..from] + orders[to..]
+}
+
+proof fn splits_at_rank(all: [sorted.Entry<Rank, Resting>], rank: Rank) {
+  require sorted.is_ascending(all)
+  claim every i in 0..all.size { (all[i].key < rank) == (i < sorted.count_below(all, rank)) }
+
+  if all.size > 0 { splits_at_rank(all[1..], rank) }
+}
