@@ -61,6 +61,12 @@ pub spec fn Book.open_interest(self) -> Depth {
   }
 }
 
+spec fn is_filled(before: Book, after: Book, volume: Int) -> Bool {
+  every side: Side {
+    after.orders(side) == priority.filled(before.orders(side), volume)
+  }
+}
+
 // Each side lost `volume` shares from its front, and none from an order whose limit rules out
 // `price`.
 pub spec fn is_executed(before: Book, after: Book, price: Int, volume: Int) -> Bool {
@@ -96,6 +102,19 @@ pub spec fn is_added(before: Book, after: Book, order: Order) -> Bool {
 pub spec fn is_canceled(before: Book, after: Book, id: Str) -> Bool {
   every side: Side {
     after.orders(side) == priority.canceled(before.orders(side), id)
+  }
+}
+
+// Whether `volume` is the most that could match at any one price.
+spec fn is_most_that_matches(book: Book, volume: Int) -> Bool {
+  (every price: Int { auction.volume_at(book.open_interest(), price) <= volume })
+    and any price: Int { auction.volume_at(book.open_interest(), price) >= volume }
+}
+
+pub spec fn is_traded(before: Book, after: Book, volume: Int) -> Bool {
+  is_most_that_matches(before, volume) and every side: Side {
+    after.orders(side)
+      == priority.without_market_orders(side, priority.filled(before.orders(side), volume))
   }
 }
 
@@ -201,21 +220,67 @@ fn Book.fill(edit self, side: Side, volume: Size) {
 // Trades as in continuous trading, until no bid meets an ask, and returns the volume. A market
 // order can't wait there, so what's left of one expires.
 pub fn Book.trade(edit self) -> Size {
+  claim is_traded(old self, self, result)
+
+  // Nobody is left waiting who could have traded.
+  claim every bid in @orders(:buy) {
+    every ask in @orders(:sell) { bid.interest.limit < ask.interest.limit }
+  }
+
+  volume = @match_fronts()
+  @expire(:buy)
+  @expire(:sell)
+  volume
+}
+
+fn Book.match_fronts(edit self) -> Size {
+  claim is_most_that_matches(old self, result) and is_filled(old self, self, result)
+  claim every bid in @orders(:buy) {
+    every ask in @orders(:sell) { bid.interest.limit < ask.interest.limit }
+  }
+
   var volume: Size = 0
+  spec var last_price = 0
   while @front(:buy) is some(bid) and @front(:sell) is some(ask) and bid.limit >= ask.limit {
+    invariant is_filled(old self, self, volume)
+    invariant auction.volume_at((old self).open_interest(), last_price) >= volume
+
     filled = min(bid.quantity, ask.quantity)
+    spec last_price = ask.limit
+    proof what_is_left_at(old self, self, volume, last_price)
+    proof priority.fills_add_up((old self).orders(:buy), volume, filled)
+    proof priority.fills_add_up((old self).orders(:sell), volume, filled)
     @execute(filled)
     volume += filled
   }
 
-  for side in Side.all {
-    while @front(side) is some(front) and front.limit == market_limit(side) { @remove_front(side) }
+  prove every price: Int {
+    auction.volume_at((old self).open_interest(), price) <= volume
+  } by {
+    what_is_left_at(old self, self, volume, price)
   }
 
   volume
 }
 
-fn Book.front(self, side: Side) -> Interest? { @queue(side).first()?.value.interest }
+fn Book.expire(edit self, side: Side) {
+  claim @orders(side) == priority.without_market_orders(side, (old self).orders(side))
+  claim if side == :buy { identical(@asks, old @asks) } else { identical(@bids, old @bids) }
+
+  while @front(side) is some(front) and front.limit == market_limit(side) {
+    invariant priority.without_market_orders(side, @orders(side))
+      == priority.without_market_orders(side, (old self).orders(side))
+    invariant if side == :buy { identical(@asks, old @asks) } else { identical(@bids, old @bids) }
+
+    @remove_front(side)
+  }
+}
+
+fn Book.front(self, side: Side) -> Interest? {
+  claim result == @orders(side).first()?.interest
+
+  @queue(side).first()?.value.interest
+}
 
 fn Book.fill_front(edit self, side: Side, quantity: Int) {
   proved require @orders(side).size > 0 and 0 < quantity <= @orders(side)[0].interest.quantity

@@ -33,15 +33,21 @@ pub spec fn out_of_reach(side: Side, orders: [Resting], price: Int) -> [Resting]
   orders.filter(order => not allows(side, order.interest.limit, price))
 }
 
-pub spec fn has_id(orders: [Resting], id: Str) -> Bool { any order in orders { order.id == id } }
+pub spec fn has_id(orders: [Resting], id: Str) -> Bool {
+  any order in orders { order.id == id }
+}
 
 // A new order goes behind all those with a limit as good as its own, and ahead of the rest.
 pub spec fn joined(side: Side, orders: [Resting], new: Resting) -> [Resting] {
   limit = new.interest.limit
-  orders.filter(order => allows(side, order.interest.limit, limit)) + [new] + out_of_reach(side, orders, limit)
+  orders.filter(order => allows(side, order.interest.limit, limit))
+    + [new]
+    + out_of_reach(side, orders, limit)
 }
 
-pub spec fn canceled(orders: [Resting], id: Str) -> [Resting] { orders.filter(order => order.id != id) }
+pub spec fn canceled(orders: [Resting], id: Str) -> [Resting] {
+  orders.filter(order => order.id != id)
+}
 
 // What's left once `volume` shares have been taken from the front.
 pub spec fn filled(orders: [Resting], volume: Int) -> [Resting] {
@@ -50,6 +56,12 @@ pub spec fn filled(orders: [Resting], volume: Int) -> [Resting] {
   if volume >= interest.quantity { return filled(orders[1..], volume - interest.quantity) }
   [Resting { id, interest: Interest { ..interest, quantity: interest.quantity - volume } }]
     + orders[1..]
+}
+
+pub spec fn without_market_orders(side: Side, orders: [Resting]) -> [Resting] {
+  orders.filter(
+    order => order.interest.limit != if side == :buy { auction.max_price + 1 } else { 0 }
+  )
 }
 
 // A fill that's within the shares on offer at a price takes exactly its volume, and takes nothing
@@ -68,5 +80,42 @@ pub proof fn fill_keeps_to_limits(side: Side, orders: [Resting], price: Int, vol
     if volume >= orders[0].interest.quantity {
       fill_keeps_to_limits(side, orders[1..], price, volume - orders[0].interest.quantity)
     }
+  }
+}
+
+// At every price, a fill leaves that many fewer shares on offer, or none.
+pub proof fn fill_lowers_every_price(side: Side, orders: [Resting], price: Int, volume: Int) {
+  require is_in_price_order(side, orders) and volume >= 0
+  claim shares_at(side, filled(orders, volume), price)
+    == max(shares_at(side, orders, price) - volume, 0)
+
+  if volume > 0 and orders.size > 0 {
+    prove if not allows(side, orders[0].interest.limit, price) {
+      shares_at(side, orders, price) == 0
+    }
+
+    prove orders == [orders[0]] + orders[1..]
+    if volume >= orders[0].interest.quantity {
+      fill_lowers_every_price(side, orders[1..], price, volume - orders[0].interest.quantity)
+    }
+  }
+}
+
+pub proof fn fills_add_up(orders: [Resting], first: Int, second: Int) {
+  require first >= 0 and second >= 0
+  claim filled(filled(orders, first), second) == filled(orders, first + second)
+
+  if first > 0 and orders.size > 0 and first >= orders[0].interest.quantity {
+    fills_add_up(orders[1..], first - orders[0].interest.quantity, second)
+  }
+}
+
+// The first order says whether a side offers anything at a price.
+pub proof fn front_decides(side: Side, orders: [Resting], price: Int) {
+  require is_in_price_order(side, orders)
+  claim if orders.size > 0 and allows(side, orders[0].interest.limit, price) {
+    shares_at(side, orders, price) >= orders[0].interest.quantity
+  } else {
+    shares_at(side, orders, price) == 0
   }
 }

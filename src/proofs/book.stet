@@ -47,3 +47,21 @@ proof fn splits_at_rank(all: [sorted.Entry<Rank, Resting>], rank: Rank) {
 
   if all.size > 0 { splits_at_rank(all[1..], rank) }
 }
+
+// After a fill, more can match at a price only if both fronts allow it.
+proof fn what_is_left_at(before: Book, after: Book, volume: Int, price: Int) {
+  require volume >= 0 and is_filled(before, after, volume)
+  claim if after.orders(:buy).first() is some(bid)
+      and after.orders(:sell).first() is some(ask)
+      and ask.interest.limit <= price <= bid.interest.limit {
+    auction.volume_at(before.open_interest(), price)
+      >= volume + min(bid.interest.quantity, ask.interest.quantity)
+  } else {
+    auction.volume_at(before.open_interest(), price) <= volume
+  }
+
+  priority.fill_lowers_every_price(:buy, before.orders(:buy), price, volume)
+  priority.fill_lowers_every_price(:sell, before.orders(:sell), price, volume)
+  priority.front_decides(:buy, after.orders(:buy), price)
+  priority.front_decides(:sell, after.orders(:sell), price)
+}
