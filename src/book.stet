@@ -34,90 +34,6 @@ pub type Book {
       and order.id == id
   }
 
-spec fn is_ranked(side: Side, queue: Queue, arrivals: Int) -> Bool {
-  queue.is_valid() and every entry in queue.entries() {
-    entry.key.arrival < arrivals
-      and entry.key.by_price
-        == if side == :buy { -entry.value.interest.limit } else { entry.value.interest.limit }
-  }
-}
-
-// A side's open orders, in the order that they'd fill.
-pub spec fn Book.orders(self, side: Side) -> [Resting] {
-  claim priority.is_in_price_order(side, result)
-
-  (if side == :buy { @bids } else { @asks }).entries().map(entry => entry.value)
-}
-
-pub spec fn Book.open_interest(self) -> Depth {
-  claim every price: Int {
-    auction.demand_at(result, price) == priority.shares_at(:buy, @orders(:buy), price)
-      and auction.supply_at(result, price) == priority.shares_at(:sell, @orders(:sell), price)
-  }
-
-  Depth {
-    bids: @bids.entries().map(entry => entry.value.interest),
-    asks: @asks.entries().map(entry => entry.value.interest),
-  }
-}
-
-spec fn is_filled(before: Book, after: Book, volume: Int) -> Bool {
-  every side: Side {
-    after.orders(side) == priority.filled(before.orders(side), volume)
-  }
-}
-
-// Each side lost `volume` shares from its front, and none from an order whose limit rules out
-// `price`.
-pub spec fn is_executed(before: Book, after: Book, price: Int, volume: Int) -> Bool {
-  every side: Side {
-    (was, now) = (before.orders(side), after.orders(side))
-    now == priority.filled(was, volume)
-      and priority.shares(now) == priority.shares(was) - volume
-      and priority.out_of_reach(side, now, price) == priority.out_of_reach(side, was, price)
-  }
-}
-
-pub spec fn Book.is_open(self, id: Str) -> Bool {
-  priority.has_id(@orders(:buy), id) or priority.has_id(@orders(:sell), id)
-}
-
-// A market order may trade at any price, and ranks ahead of every limit.
-pub spec fn at_rest(order: Order) -> Resting {
-  limit = order.limit else if order.side == :buy { max_price + 1 } else { 0 }
-  Resting { id: order.id, interest: Interest { limit, quantity: order.quantity } }
-}
-
-pub spec fn is_added(before: Book, after: Book, order: Order) -> Bool {
-  every side: Side {
-    after.orders(side)
-      == if side == order.side {
-        priority.joined(side, before.orders(side), at_rest(order))
-      } else {
-        before.orders(side)
-      }
-  }
-}
-
-pub spec fn is_canceled(before: Book, after: Book, id: Str) -> Bool {
-  every side: Side {
-    after.orders(side) == priority.canceled(before.orders(side), id)
-  }
-}
-
-// Whether `volume` is the most that could match at any one price.
-spec fn is_most_that_matches(book: Book, volume: Int) -> Bool {
-  (every price: Int { auction.volume_at(book.open_interest(), price) <= volume })
-    and any price: Int { auction.volume_at(book.open_interest(), price) >= volume }
-}
-
-pub spec fn is_traded(before: Book, after: Book, volume: Int) -> Bool {
-  is_most_that_matches(before, volume) and every side: Side {
-    after.orders(side)
-      == priority.without_market_orders(side, priority.filled(before.orders(side), volume))
-  }
-}
-
 pub fn Book.new() -> Book {
   claim every side: Side { result.orders(side).is_empty() }
 
@@ -302,4 +218,90 @@ fn Book.remove_front(edit self, side: Side) {
 
   removed = @queue(side).pop_first() else panic("the side has an order")
   _ = @places.swap_remove(removed.value.id)
+}
+
+// ## The terms that the claims use
+
+spec fn is_ranked(side: Side, queue: Queue, arrivals: Int) -> Bool {
+  queue.is_valid() and every entry in queue.entries() {
+    entry.key.arrival < arrivals
+      and entry.key.by_price
+        == if side == :buy { -entry.value.interest.limit } else { entry.value.interest.limit }
+  }
+}
+
+// A side's open orders, in the order that they'd fill.
+pub spec fn Book.orders(self, side: Side) -> [Resting] {
+  claim priority.is_in_price_order(side, result)
+
+  (if side == :buy { @bids } else { @asks }).entries().map(entry => entry.value)
+}
+
+pub spec fn Book.open_interest(self) -> Depth {
+  claim every price: Int {
+    auction.demand_at(result, price) == priority.shares_at(:buy, @orders(:buy), price)
+      and auction.supply_at(result, price) == priority.shares_at(:sell, @orders(:sell), price)
+  }
+
+  Depth {
+    bids: @bids.entries().map(entry => entry.value.interest),
+    asks: @asks.entries().map(entry => entry.value.interest),
+  }
+}
+
+spec fn is_filled(before: Book, after: Book, volume: Int) -> Bool {
+  every side: Side {
+    after.orders(side) == priority.filled(before.orders(side), volume)
+  }
+}
+
+// Each side lost `volume` shares from its front, and none from an order whose limit rules out
+// `price`.
+pub spec fn is_executed(before: Book, after: Book, price: Int, volume: Int) -> Bool {
+  every side: Side {
+    (was, now) = (before.orders(side), after.orders(side))
+    now == priority.filled(was, volume)
+      and priority.shares(now) == priority.shares(was) - volume
+      and priority.out_of_reach(side, now, price) == priority.out_of_reach(side, was, price)
+  }
+}
+
+pub spec fn Book.is_open(self, id: Str) -> Bool {
+  priority.has_id(@orders(:buy), id) or priority.has_id(@orders(:sell), id)
+}
+
+// A market order may trade at any price, and ranks ahead of every limit.
+pub spec fn at_rest(order: Order) -> Resting {
+  limit = order.limit else if order.side == :buy { max_price + 1 } else { 0 }
+  Resting { id: order.id, interest: Interest { limit, quantity: order.quantity } }
+}
+
+pub spec fn is_added(before: Book, after: Book, order: Order) -> Bool {
+  every side: Side {
+    after.orders(side)
+      == if side == order.side {
+        priority.joined(side, before.orders(side), at_rest(order))
+      } else {
+        before.orders(side)
+      }
+  }
+}
+
+pub spec fn is_canceled(before: Book, after: Book, id: Str) -> Bool {
+  every side: Side {
+    after.orders(side) == priority.canceled(before.orders(side), id)
+  }
+}
+
+// Whether `volume` is the most that could match at any one price.
+spec fn is_most_that_matches(book: Book, volume: Int) -> Bool {
+  (every price: Int { auction.volume_at(book.open_interest(), price) <= volume })
+    and any price: Int { auction.volume_at(book.open_interest(), price) >= volume }
+}
+
+pub spec fn is_traded(before: Book, after: Book, volume: Int) -> Bool {
+  is_most_that_matches(before, volume) and every side: Side {
+    after.orders(side)
+      == priority.without_market_orders(side, priority.filled(before.orders(side), volume))
+  }
 }
