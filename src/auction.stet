@@ -165,6 +165,16 @@ fn Depth.peak(self, low: Price, high: Price) -> Cross {
   if above.beats(below) { above } else { below }
 }
 
+// The rules never leave a choice. Two prices that tied on everything would be on opposite sides of
+// the reference, which would then do as well and be nearer.
+pub proof fn only_one_price_is_best(depth: Depth, collar: Collar, low: Int, high: Int) {
+  require low <= high and is_best(depth, collar, low) and is_best(depth, collar, high)
+  claim low == high
+
+  has_no_dip(depth, low, collar.reference, high)
+  prove is_inside(collar, collar.reference)
+}
+
 // As the price rises, demand never rises and supply never falls.
 proof fn curves_slope(depth: Depth, low: Int, high: Int) {
   claim if low <= high {

@@ -88,6 +88,7 @@ type Market {
 
 // Returns none for an order or a cancel that's accepted.
 fn Market.apply(edit self, rules: Rules, action: Action) -> Outcome? {
+  claim is_step(rules, old self, action, result, self)
   claim if action is not :enter(_, _) { @phase == old @phase } else { result is not none }
 
   match action {
@@ -106,25 +107,7 @@ fn Market.apply(edit self, rules: Rules, action: Action) -> Outcome? {
 }
 
 fn Market.enter(edit self, rules: Rules, phase: Phase, print: Print?) -> Outcome {
-  spec is_declared = rules.transitions.allows(old @phase, phase)
-  claim (result is :refused(_))
-    == (not is_declared or (phase == :uncross and old @reference is none))
-  claim if result is :refused(_) { identical(self, old self) } else { @phase == phase }
-  claim (result is :uncrossed(_)) == (phase == :uncross and result is not :refused(_))
-  claim if result is :uncrossed(verdict) {
-    old @reference is some(reference)
-      and verdict
-        == verdicts.judge((old @book).depth(), Collar { reference, width: rules.collar }, print)
-  }
-
-  claim if result is :uncrossed(verdict) {
-    book.is_executed(
-      old @book,
-      @book,
-      verdict.chosen.price,
-      min(verdict.chosen.demand, verdict.chosen.supply),
-    )
-  }
+  claim is_step(rules, old self, :enter(phase, print), result, self)
 
   if not rules.transitions.allows(@phase, phase) { return :refused(:undeclared(phase)) }
   if phase != :uncross {
@@ -141,5 +124,68 @@ fn Market.enter(edit self, rules: Rules, phase: Phase, print: Print?) -> Outcome
 }
 
 fn Market.trade_if_continuous(edit self) {
+  claim is_settled(old self, self)
+
   if @phase == :continuous { @continuous_volume += @book.trade() }
+}
+
+// ## What each message has to do
+
+spec fn refusal_of(rules: Rules, market: Market, action: Action) -> Refusal? {
+  match action {
+    :place(order) if market.book.is_open(order.id) => :duplicate_order
+    :cancel(id) if not market.book.is_open(id) => :order_not_open
+    :enter(phase, _) if not rules.transitions.allows(market.phase, phase) => :undeclared(phase)
+    :enter(:uncross, _) if market.reference is none => :no_reference
+    else => none
+  }
+}
+
+// Whether the rules let `action` take a symbol from `before` to `after`, with this outcome.
+spec fn is_step(
+  rules: Rules,
+  before: Market,
+  action: Action,
+  outcome: Outcome?,
+  after: Market,
+) -> Bool {
+  if refusal_of(rules, before, action) is some(refusal) {
+    return outcome == Outcome.refused(refusal) and identical(after, before)
+  }
+
+  match action {
+    :set_reference(price) => outcome == Outcome.reference_set(price)
+      and identical(after, Market { ..before, reference: price })
+    :place(order) => outcome is none and any added: Book {
+      book.is_added(before.book, added, order)
+        and is_settled(Market { ..before, book: added }, after)
+    }
+    :cancel(id) => outcome is none
+      and book.is_canceled(before.book, after.book, id)
+      and identical(after, Market { ..before, book: after.book })
+    :enter(:uncross, print) => outcome is some(:uncrossed(verdict))
+      and before.reference is some(reference)
+      and verdicts.is_right(
+        before.book.open_interest(),
+        Collar { reference, width: rules.collar },
+        print,
+        verdict,
+      )
+      and book.is_executed(
+        before.book,
+        after.book,
+        verdict.chosen.price,
+        auction.volume_at(before.book.open_interest(), verdict.chosen.price),
+      )
+      and identical(after, Market { ..before, phase: :uncross, book: after.book })
+    :enter(phase, _) => outcome is some(:moved) and is_settled(Market { ..before, phase }, after)
+  }
+}
+
+// In continuous trading, all that can match does so. In any other state, nothing does.
+spec fn is_settled(before: Market, after: Market) -> Bool {
+  if before.phase != :continuous { return identical(after, before) }
+  after.phase == before.phase
+    and after.reference == before.reference
+    and book.is_traded(before.book, after.book, after.continuous_volume - before.continuous_volume)
 }

@@ -50,34 +50,34 @@ spec fn place_in_order(fault: Fault) -> Int {
   }
 }
 
-pub fn judge(depth: Depth, collar: Collar, print: Print?) -> Verdict {
-  claim result.collar == collar
-  claim auction.is_best(depth, collar, result.chosen.price)
-    and auction.is_true_of(depth, result.chosen)
-
-  // A print is rejected exactly when it breaks a rule, and the rule that's named is one it breaks.
-  claim if print is none { result.misprint is none }
-  claim if print is some(printed) {
-    (result.misprint is none) == is_lawful(depth, collar, printed)
-  }
-
-  claim if print is some(printed) and result.misprint is some(misprint) {
-    has_fault(depth, collar, printed, result.chosen.price, misprint.fault)
-  }
-
-  // Of the rules that it breaks, the first is the one that's named.
-  claim if print is some(printed) and result.misprint is some(misprint) {
-    every other: Fault {
+// A print is rejected exactly when it breaks a rule, and for the first one that it breaks. The
+// figures that explain the rejection are the book's, at the printed price.
+spec fn is_judged(depth: Depth, collar: Collar, print: Print, best: Int, found: Misprint?) -> Bool {
+  misprint = found else return is_lawful(depth, collar, print)
+  not is_lawful(depth, collar, print)
+    and has_fault(depth, collar, print, best, misprint.fault)
+    and misprint.at.price == print.price
+    and auction.is_true_of(depth, misprint.at)
+    and every other: Fault {
       if place_in_order(other) < place_in_order(misprint.fault) {
-        not has_fault(depth, collar, printed, result.chosen.price, other)
+        not has_fault(depth, collar, print, best, other)
       }
     }
-  }
+}
 
-  // The figures that explain a rejection are the book's, at the printed price.
-  claim if print is some(printed) and result.misprint is some(misprint) {
-    misprint.at.price == printed.price and auction.is_true_of(depth, misprint.at)
-  }
+// Whether this is the verdict that the rules give.
+pub spec fn is_right(depth: Depth, collar: Collar, print: Print?, verdict: Verdict) -> Bool {
+  verdict.collar == collar
+    and auction.is_best(depth, collar, verdict.chosen.price)
+    and auction.is_true_of(depth, verdict.chosen)
+    and match print {
+      none => verdict.misprint is none
+      some(printed) => is_judged(depth, collar, printed, verdict.chosen.price, verdict.misprint)
+    }
+}
+
+pub fn judge(depth: Depth, collar: Collar, print: Print?) -> Verdict {
+  claim is_right(depth, collar, print, result)
 
   // Nobody is told that they traded more than was bid, or more than was offered.
   claim if print is some(printed) and printed.volume is some(volume) and result.misprint is none {
