@@ -45,7 +45,20 @@ spec fn is_lawful_history(transitions: Transitions, events: [Event]) -> Bool {
   }
 }
 
+spec fn is_shown_if_a_move(message: Message, events: [Event]) -> Bool {
+  if message.action is :enter(_, _) {
+    any event in events { event.line == message.line and event.text == message.text }
+  }
+}
+
+spec fn keeps_to_collar(rules: Rules, event: Event) -> Bool {
+  if event.outcome is :uncrossed(verdict) {
+    auction.is_inside(Collar { ..verdict.collar, width: rules.collar }, verdict.chosen.price)
+  }
+}
+
 pub fn replay(rules: Rules, messages: [Message]) -> Replayed uses nothing {
+  claim is_replay(rules, messages, result)
   claim is_lawful_history(rules.transitions, result.events)
   claim result.last_phase == phase_after(result.events)
   claim every trading in 0..result.events.size {
@@ -56,12 +69,25 @@ pub fn replay(rules: Rules, messages: [Message]) -> Replayed uses nothing {
     }
   }
 
+  // No move or uncross goes unreported, and none of the prices is outside the proposed collar.
+  claim every message in messages { is_shown_if_a_move(message, result.events) }
+  claim every event in result.events { keeps_to_collar(rules, event) }
+
   var market = Market {}, events = List<Event>()
-  for message in messages {
+  spec var steps = List<Step>()
+  for done, message in messages {
+    invariant is_run(rules, messages[..done], steps)
+      and identical(market, market_after(steps))
+      and events == events_of(steps)
     invariant is_lawful_history(rules.transitions, events) and market.phase == phase_after(events)
+    invariant every earlier in messages[..done] { is_shown_if_a_move(earlier, events) }
+    invariant every event in events { keeps_to_collar(rules, event) }
 
     from = market.phase
-    outcome = market.apply(rules, message.action) else continue
+    spec before = market
+    found = market.apply(rules, message.action)
+    spec steps = steps + [Step { message, before, outcome: found, after: market }]
+    outcome = found else continue
     events.push(Event { line: message.line, text: message.text, from, to: market.phase, outcome })
   }
 
@@ -76,7 +102,14 @@ pub fn replay(rules: Rules, messages: [Message]) -> Replayed uses nothing {
     phases.no_uncross_without_a_call(rules.transitions, path, trading, later)
   }
 
-  Replayed { events, last_phase: market.phase, continuous_volume: market.continuous_volume }
+  replayed = Replayed {
+    events,
+    last_phase: market.phase,
+    continuous_volume: market.continuous_volume,
+  }
+
+  prove is_reported(rules, messages, Run { steps }, replayed)
+  replayed
 }
 
 type Market {
@@ -127,6 +160,54 @@ fn Market.trade_if_continuous(edit self) {
   claim is_settled(old self, self)
 
   if @phase == :continuous { @continuous_volume += @book.trade() }
+}
+
+// ## What a replay has to do
+
+spec data Step { message: Message, before: Market, outcome: Outcome?, after: Market }
+spec data Run { steps: List<Step> }
+
+// Each message takes one step that the rules allow, and `replayed` says what those steps did.
+pub spec fn is_replay(rules: Rules, messages: [Message], replayed: Replayed) -> Bool {
+  any run: Run { is_reported(rules, messages, run, replayed) }
+}
+
+spec fn is_reported(rules: Rules, messages: [Message], run: Run, replayed: Replayed) -> Bool {
+  is_run(rules, messages, run.steps)
+    and replayed.events == events_of(run.steps)
+    and replayed.last_phase == market_after(run.steps).phase
+    and replayed.continuous_volume == market_after(run.steps).continuous_volume
+}
+
+spec fn is_run(rules: Rules, messages: [Message], steps: [Step]) -> Bool {
+  steps.size == messages.size and every i, step in steps {
+    step.message == messages[i]
+      and identical(step.before, market_after(steps[..i]))
+      and is_step(rules, step.before, step.message.action, step.outcome, step.after)
+  }
+}
+
+spec fn market_after(steps: [Step]) -> Market {
+  if steps.size == 0 {
+    Market { phase: :pre_open, reference: none, book: Book(), continuous_volume: 0 }
+  } else {
+    steps[steps.size - 1].after
+  }
+}
+
+spec fn events_of(steps: [Step]) -> [Event] {
+  Step { message, before, outcome, after } = steps.last() else return []
+  earlier = events_of(steps[..steps.size - 1])
+  shown = outcome else return earlier
+  earlier + [
+    Event {
+      line: message.line,
+      text: message.text,
+      from: before.phase,
+      to: after.phase,
+      outcome: shown,
+    },
+  ]
 }
 
 // ## What each message has to do
