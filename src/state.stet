@@ -75,7 +75,8 @@ pub State is saved_state.Stored {
       and waiting.all_changes(before.waiting, (key, _, row) => is_own(user, key.0, row))
       and summaries.all_changes(before.summaries, (key, _, row) => is_own(user, key.0, row))
       and timelines.all_changes(before.timelines, (key, _, row) => is_own(user, key.0, row))
-    tx.guard_rule("a reviewer can change only their own rows", only_own)
+    kept_only_own = tx.keeps_rule("a reviewer can change only their own rows", only_own)
+    proved require kept_only_own
 
     within_limit = reviews.count_under(user) <= max(max_reviews, before.reviews.count_under(user))
     tx.guard_rule(
