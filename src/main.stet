@@ -22,7 +22,8 @@ import ./uploads
 import ./workers
 
 // A saved row can only be read for its owner, once they've signed in or in work that's done
-// for them. That takes this claim and those in src/access.stet.
+// for them, or to check a change against the rules. That takes this claim and those in
+// src/access.stet.
 // - It trusts sign-in, and doesn't cover another program that opens the same data.
 // - It doesn't follow a row's contents once they've been read. Nor does it hide keys, counts or
 //   what's in an index, and `==` can confirm an exact guess.
@@ -30,6 +31,7 @@ claim never uses private_rows.read_as except [
   access.viewer_for,
   access.writer_for,
   access.replayer_for,
+  state.State.rules,
 ]
 
 fn add_routes(edit router: http.Router<Text>) {

@@ -4,7 +4,7 @@ import server/private_rows { Private }
 import server/saved_state { Tx }
 import server/store { OnDisk, Table }
 import ./replay { Event, Rules }
-import ./sessions { Excerpt }
+import ./sessions { Excerpt, Session }
 import ./reports { Summary }
 import ./ticks { Tick }
 
@@ -41,6 +41,29 @@ pub type State {
 pub State is store.Tables
 
 pub const database = saved_state.Database<State>.new()
+
+// Adds a row for each symbol of a new review, and has it wait for a worker.
+pub fn State.add_symbols(edit self, reviewer: Str, id: Str, session: Session) {
+  claim has_added(old self, self, reviewer, id, session.size)
+
+  for symbol, excerpt in session {
+    invariant has_added(old self, self, reviewer, id, session.size - _rest.size())
+
+    @waiting.insert((reviewer, id, symbol), Private(reviewer, excerpt))
+    @summaries.insert((reviewer, id, symbol), Private(reviewer, none))
+  }
+}
+
+pub fn State.add_timeline(edit self, key: SymbolKey, pages: [List<Event>]) {
+  claim has_added_pages(old self, self, key)
+
+  (reviewer, id, symbol) = key
+  for i, page in pages {
+    invariant has_added_pages(old self, self, key)
+
+    @timelines.insert((reviewer, id, symbol, i + 1), Private(reviewer, page))
+  }
+}
 
 pub fn State.remove_review(edit self, key: ReviewKey) {
   // A new table won't compile until it's listed here.
@@ -84,10 +107,129 @@ pub State is saved_state.Stored {
       within_limit,
       message: "You have 100 reviews. Delete one before you upload another.",
     )
+
+    kept_one_review =
+      tx.keeps_rule("a change is about one review", is_about_one_review(before, after))
+    proved require kept_one_review
+
+    kept_stages = tx.keeps_rule(
+      "a symbol is either waiting or reported",
+      are_waiting_or_reported(before, after),
+    )
+    proved require kept_stages
+
+    kept_symbols = tx.keeps_rule("a review's symbols add up", symbols_add_up(before, after))
+    proved require kept_symbols
+
+    kept_rejections =
+      tx.keeps_rule("a review's rejections add up", rejections_add_up(before, after))
+    proved require kept_rejections
+
+    kept_deletes =
+      tx.keeps_rule("a deleted review leaves no rows", deletes_whole_reviews(before, after))
+    proved require kept_deletes
   }
 }
 
 // Whether a changed row is under the user's key and, unless it was removed, is theirs to read.
 fn is_own<T>(user_id: Str, key_owner: Str, row: Private<T>?) -> Bool {
   key_owner == user_id and if row is some(kept) { kept.owner == user_id } else { true }
+}
+
+// Whether at most one review's row changed, and every symbol that changed is that review's.
+// `rejections_add_up` relies on this.
+fn is_about_one_review(before: State, after: State) -> Bool {
+  after.reviews.all_changes(before.reviews, (key, _, _) => {
+    after.reviews.all_changes(before.reviews, (other, _, _) => other == key)
+  })
+    and after.summaries.all_changes(before.summaries, ((reviewer, id, _), _, _) => {
+      after.reviews.get((reviewer, id)) != before.reviews.get((reviewer, id))
+    })
+}
+
+fn are_waiting_or_reported(before: State, after: State) -> Bool {
+  after.waiting.all_changes(before.waiting, (key, _, _) => after.is_in_one_stage(key))
+    and after.summaries.all_changes(before.summaries, (key, _, _) => after.is_in_one_stage(key))
+}
+
+// A symbol's messages are kept for exactly as long as its summary is none.
+fn State.is_in_one_stage(self, key: SymbolKey) -> Bool {
+  @waiting.has(key) == (@summaries.get(key) is some(row) and summary_in(row) is none)
+}
+
+// Whether a review's counts moved by as much as the rows that they count.
+fn symbols_add_up(before: State, after: State) -> Bool {
+  after.reviews.all_changes(before.reviews, (key, old_row, new_row) => {
+    (was, now) = (counts_in(old_row), counts_in(new_row))
+    new_row is none
+      or (now.symbols - was.symbols
+          == after.summaries.count_under(key) - before.summaries.count_under(key)
+        and now.waiting - was.waiting
+          == after.waiting.count_under(key) - before.waiting.count_under(key))
+  })
+}
+
+fn rejections_add_up(before: State, after: State) -> Bool {
+  added = after.summaries.total_change(before.summaries, rejections_in)
+  after.reviews.all_changes(before.reviews, (_, old_row, new_row) => {
+    new_row is none or i128(counts_in(new_row).rejections - counts_in(old_row).rejections) == added
+  })
+}
+
+fn deletes_whole_reviews(before: State, after: State) -> Bool {
+  after.reviews.all_changes(before.reviews, (key, _, row) => {
+    row is not none
+      or (after.waiting.count_under(key) == 0
+        and after.summaries.count_under(key) == 0
+        and after.timelines.count_under(key) == 0)
+  })
+}
+
+fn rejections_in(row: Private<Summary?>) -> Int { summary_in(row)?.rejection_count else 0 }
+
+// Only `State.rules` may come here, as a claim in main.stet says.
+fn opened<T>(row: Private<T>) -> read T? { row.read(private_rows.read_as(row.owner)) }
+
+fn summary_in(row: Private<Summary?>) -> Summary? { try opened(row) }
+
+data Counts { symbols: Size = 0, waiting: Size = 0, rejections: Size = 0 }
+
+fn counts_in(row: Private<Review>?) -> Counts {
+  stored = row else return Counts {}
+  review = opened(stored) else return Counts {}
+  Counts {
+    symbols: review.symbol_count,
+    waiting: review.symbol_count - review.finished_count,
+    rejections: review.rejection_count,
+  }
+}
+
+// ## What the proofs of the rules know about the loops above
+
+// Whether the only change is that the review has `count` more symbols, which are waiting.
+spec fn has_added(before: State, after: State, reviewer: Str, id: Str, count: Int) -> Bool {
+  identical(after.reviews, before.reviews)
+    and identical(after.timelines, before.timelines)
+    and after.waiting.count_in(:under((reviewer, id)))
+      == before.waiting.count_in(:under((reviewer, id))) + count
+    and after.summaries.count_in(:under((reviewer, id)))
+      == before.summaries.count_in(:under((reviewer, id))) + count
+    and after.summaries.sum_change(before.summaries, rejections_in) == 0
+    and every key: SymbolKey {
+      (identical(after.waiting.row(key), before.waiting.row(key))
+          and identical(after.summaries.row(key), before.summaries.row(key)))
+        or (key.0 == reviewer
+          and key.1 == id
+          and after.waiting.row(key)?.owner == reviewer
+          and after.summaries.row(key) is some(row)
+          and row.owner == reviewer
+          and summary_in(row) is none)
+    }
+}
+
+spec fn has_added_pages(before: State, after: State, symbol: SymbolKey) -> Bool {
+  identical(after, State { ..before, timelines: after.timelines }) and every key: PageKey {
+    identical(after.timelines.row(key), before.timelines.row(key))
+      or (key.0 == symbol.0 and after.timelines.row(key)?.owner == symbol.0)
+  }
 }

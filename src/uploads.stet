@@ -111,11 +111,7 @@ fn add_review(edit state: State, edit tx: Tx, take review: Review, session: Sess
   if state.reviews.has((reviewer, id)) { return id }
 
   state.reviews.insert((reviewer, id), Private(reviewer, review))
-  for symbol, excerpt in session {
-    state.waiting.insert((reviewer, id, symbol), Private(reviewer, excerpt))
-    state.summaries.insert((reviewer, id, symbol), Private(reviewer, none))
-  }
-
+  state.add_symbols(reviewer, id, session)
   workers.start_review(edit tx, reviewer, id)
   id
 }

@@ -124,16 +124,19 @@ fn replay_symbol(operator: Operator, key: SymbolKey) {
 }
 
 fn save_report(edit state: State, viewer: access.Viewer, key: SymbolKey, report: Report) {
+  require viewer.reviewer() == key.0
+
   if not state.waiting.has(key) { return }
 
   (reviewer, id, symbol) = key
+  if viewer.summary(state, id, symbol) is not none { panic("a waiting symbol has no report") }
+  prove state.summaries.row(key) is some(row) and row.owner == reviewer
   state.waiting.remove(key)
   state.summaries.put(key, Private(reviewer, some(report.summary)))
-  for i, page in report.pages {
-    state.timelines.insert((reviewer, id, symbol, i + 1), Private(reviewer, page))
-  }
+  state.add_timeline(key, report.pages)
 
   var review = viewer.review(state, id)
+  prove state.reviews.row((reviewer, id)) is some(row) and identical(row, Private(reviewer, review))
   review.finished_count += 1
   review.rejection_count += report.summary.rejection_count
   state.reviews.put((reviewer, id), Private(reviewer, review))
