@@ -17,6 +17,7 @@ pub data Summary {
 }
 
 pub data Report { summary: Summary, pages: List<List<Event>> }
+  where summary.page_count == pages.size
 
 // The pages have every event once and in order, and the summary agrees with them.
 spec fn is_report_of(replayed: Replayed, report: Report) -> Bool {

@@ -55,11 +55,11 @@ pub fn State.add_symbols(edit self, reviewer: Str, id: Str, session: Session) {
 }
 
 pub fn State.add_timeline(edit self, key: SymbolKey, pages: [List<Event>]) {
-  claim has_added_pages(old self, self, key)
+  claim has_added_pages(old self, self, key, pages.size)
 
   (reviewer, id, symbol) = key
   for i, page in pages {
-    invariant has_added_pages(old self, self, key)
+    invariant has_added_pages(old self, self, key, i)
 
     @timelines.insert((reviewer, id, symbol, i + 1), Private(reviewer, page))
   }
@@ -128,6 +128,10 @@ pub State is saved_state.Stored {
     kept_deletes =
       tx.keeps_rule("a deleted review leaves no rows", deletes_whole_reviews(before, after))
     proved require kept_deletes
+
+    kept_reports =
+      tx.keeps_rule("a report is saved whole, and never changes", keeps_reports(before, after))
+    proved require kept_reports
   }
 }
 
@@ -185,6 +189,26 @@ fn deletes_whole_reviews(before: State, after: State) -> Bool {
   })
 }
 
+// A summary and all of its pages are saved in one change, and then stay until the review is
+// deleted.
+fn keeps_reports(before: State, after: State) -> Bool {
+  after.summaries.all_changes(before.summaries, (key, old_row, new_row) => {
+    if not after.reviews.has((key.0, key.1)) { return true }
+    if old_row is some(row) and summary_in(row) is not none { return false }
+    summary = summary_in(new_row else return false) else return true
+    after.timelines.count_under(key) - before.timelines.count_under(key) == summary.page_count
+  })
+    and after.timelines.all_changes(before.timelines, ((reviewer, id, symbol, _), _, _) => {
+      key = (reviewer, id, symbol)
+      not after.reviews.has((reviewer, id))
+        or (not before.is_reported(key) and after.is_reported(key))
+    })
+}
+
+fn State.is_reported(self, key: SymbolKey) -> Bool {
+  @summaries.get(key) is some(row) and summary_in(row) is not none
+}
+
 fn rejections_in(row: Private<Summary?>) -> Int { summary_in(row)?.rejection_count else 0 }
 
 // Only `State.rules` may come here, as a claim in main.stet says.
@@ -220,6 +244,7 @@ spec fn has_added(before: State, after: State, reviewer: Str, id: Str, count: In
           and identical(after.summaries.row(key), before.summaries.row(key)))
         or (key.0 == reviewer
           and key.1 == id
+          and before.summaries.row(key) is none
           and after.waiting.row(key)?.owner == reviewer
           and after.summaries.row(key) is some(row)
           and row.owner == reviewer
@@ -227,9 +252,12 @@ spec fn has_added(before: State, after: State, reviewer: Str, id: Str, count: In
     }
 }
 
-spec fn has_added_pages(before: State, after: State, symbol: SymbolKey) -> Bool {
-  identical(after, State { ..before, timelines: after.timelines }) and every key: PageKey {
-    identical(after.timelines.row(key), before.timelines.row(key))
-      or (key.0 == symbol.0 and after.timelines.row(key)?.owner == symbol.0)
-  }
+spec fn has_added_pages(before: State, after: State, symbol: SymbolKey, count: Int) -> Bool {
+  identical(after, State { ..before, timelines: after.timelines })
+    and after.timelines.count_in(:under(symbol))
+      == before.timelines.count_in(:under(symbol)) + count
+    and every key: PageKey {
+      identical(after.timelines.row(key), before.timelines.row(key))
+        or ((key.0, key.1, key.2) == symbol and after.timelines.row(key)?.owner == symbol.0)
+    }
 }

@@ -144,6 +144,19 @@ test "a deleted review leaves no rows" {
   }) == rule
 }
 
+test "a report is saved whole, and never changes" {
+  rule = "a report is saved whole, and never changes"
+  page = Private("ann", List<Event>())
+  expect rule_broken_by(state => state.timelines.remove(("ann", "0", "BOLT", 1))) == rule
+  expect rule_broken_by(state => state.timelines.put(("ann", "0", "BOLT", 2), page)) == rule
+  expect broken_rule("ann", state => state.timelines.put(("ann", "0", "BOLT", 1), page)) == rule
+  expect broken_rule("ann", state => state.timelines.remove(("ann", "0", "ACME", 1))) == rule
+  expect broken_rule("ann", state => {
+    state.summaries.put(reported, Private("ann", summary_with(0)))
+    state.reviews.put(review, Private("ann", a_review(2, 1, 0)))
+  }) == rule
+}
+
 test "a removed member's reviews are deleted, and nobody else's are" {
   var state = State {}, tx = saved_state.fake_tx("ann", Moment.epoch())
   for (owner, id) in [("ann", "0"), ("ann", "1"), ("bo", "0")] { add_review(edit state, owner, id) }
