@@ -64,20 +64,25 @@ pub fn add_background(edit router: http.Router<Text>) {
     UnfinishedReviews {}.run_calls(database, :exact, job => finish_review(job.value), options)
   })
 
-  database.background(edit router, operator => {
-    tasks.each_index(
-      worker_count,
-      _ => work_queue.worker(Replays, key => replay_symbol(operator, key)),
-    )
-  })
+  database.background(edit router, operator => run_workers(key => replay_symbol(operator, key)))
+}
+
+fn run_workers(replay: concurrent fn(SymbolKey) fails error.Error) {
+  tasks.each_index(worker_count, _ => work_queue.worker(Replays, key => replay(key)))
 }
 
 fn finish_review(job: Unfinished) {
-  runtime.set_tenant(tenant_number(job.reviewer))
   keys = store.read_state(
     database.state(),
     state => state.waiting.all().under((job.reviewer, job.review)).keys(),
   )
+
+  hand_over_review(job.reviewer, keys)
+}
+
+// Waits until each of a review's symbols has been replayed.
+fn hand_over_review(reviewer: Str, keys: [SymbolKey]) {
+  runtime.set_tenant(tenant_number(reviewer))
 
   // A symbol that fails doesn't stop the others.
   failures = tasks.map(keys, max_tasks: workers_per_review, key => {

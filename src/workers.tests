@@ -102,3 +102,70 @@ test "a review that's deleted while it runs doesn't come back" with scenarios {
     expect ann.get(review).status() == 404 and not ann.get("/reviews").contains("monday.csv")
   })
 }
+
+// ## Sharing the workers
+// A real replay takes no simulated time, so these tests give the workers one that sleeps.
+
+// The symbols that workers have begun and not finished.
+type InProgress { keys: List<SymbolKey> = [] }
+
+fn InProgress.begin(edit self, key: SymbolKey) { @keys.push(key) }
+fn InProgress.end(edit self, key: SymbolKey) { @keys.retain(other => other != key) }
+fn InProgress.size(self) -> Int { @keys.size }
+fn InProgress.count_for(self, reviewer: Str) -> Int { @keys.count(key => key.0 == reviewer) }
+
+locked port Busy = InProgress { begin, end, size, count_for }
+
+// Runs `scene` while each of `reviewers` has `review_count` reviews of ten symbols that take an
+// hour each. Any other symbol takes a second.
+fn beside_slow_reviews(reviewers: [Text], review_count: Int, scene: fn() fails error.Error) {
+  (failure, _, _) = tasks.race(
+    () => {
+      _ = tasks.sleep(1m)
+      scene() catch e { return some(e) }
+      none
+    },
+    () => run_workers(key => {
+      Busy.begin(key)
+      _ = tasks.sleep(if key.2.starts_with("SLOW") { 1h } else { 1s })
+      Busy.end(key)
+    }),
+    () => tasks.each_index(reviewers.size * review_count, i => {
+      reviewer = reviewers[i / review_count]
+      keys = List.filled_by(10, n => (reviewer, "{i}", "SLOW{n}"))
+      hand_over_review(reviewer, keys) catch _ { expect tasks.is_canceled() }
+    }),
+  )
+
+  expect failure is none
+}
+
+fn time_for_a_small_review(reviewer: Str) -> Duration {
+  began = Clock.monotonic()
+  hand_over_review(reviewer, [(copy reviewer, "small", "QUICK")])
+  Clock.monotonic() - began
+}
+
+test "two reviewers' slow symbols leave a worker for a third, however many reviews they have"
+    with Replays = new_queue(), Busy = InProgress {} {
+  beside_slow_reviews(["ann", "bo"], each(2, max_reviews), () => {
+    expect Busy.count_for("ann") == 3 and Busy.count_for("bo") == 3
+    expect time_for_a_small_review("cy") < 2s
+  })
+}
+
+test "a review's slow symbols leave a worker for its reviewer's next one"
+    with Replays = new_queue(), Busy = InProgress {} {
+  beside_slow_reviews(["ann"], 1, () => {
+    expect Busy.size() == 2
+    expect time_for_a_small_review("ann") < 2s
+  })
+}
+
+test "if all eight workers are busy, a newcomer waits for one symbol"
+    with Replays = new_queue(), Busy = InProgress {} {
+  beside_slow_reviews(["ann", "bo", "cy", "di"], 5, () => {
+    expect Busy.size() == 8
+    expect 58m < time_for_a_small_review("ed") < 1h
+  })
+}
