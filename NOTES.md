@@ -45,4 +45,5 @@ SPEC.md leaves these open. Each has the answer that the program gives today.
 - There are eight workers. A reviewer uses at most three and a review two, and a free one goes to the
   reviewer who has fewest. A replay isn't interrupted, so if they're all busy, a newcomer waits for one
   symbol. The slowest that the limits allow takes about 7 s of CPU time.
+- If an unfinished results page is refused its event stream, it reads itself again every half second.
 - `DELETE /me` removes a reviewer, with all of their reviews.

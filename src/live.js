@@ -29,7 +29,9 @@ async function refresh() {
   if (response.status >= 500) throw new Error("the server is busy");
   const page = new DOMParser().parseFromString(await response.text(), "text/html");
 
-  // The server leaves this script out once there's nothing more to wait for.
+  // The server leaves this script out once there's nothing more to wait for. Until then, a page
+  // whose stream was refused has to keep asking.
   if (!page.querySelector("script")) events.close();
+  else if (events.readyState === EventSource.CLOSED) isStale = true;
   document.querySelector("main").replaceWith(page.querySelector("main"));
 }

@@ -150,6 +150,15 @@ test("a broken stream is left to reconnect, and a refused one shows why", async 
   assert.deepEqual([tab.main, tab.reads.length], [finished("That didn't work"), 0]);
 });
 
+test("the page still fills in if its stream is refused, as by a proxy in a restart", async () => {
+  const tab = scriptedTab();
+  tab.events.fail(FakeEventSource.CLOSED);
+  await tab.answer(502, "Bad gateway");
+  await tab.answer(200, unfinished("1"));
+  await tab.answer(200, finished("2"));
+  assert.deepEqual([tab.main, tab.reads.length], [finished("2"), 0]);
+});
+
 // ## With the built server
 
 // Returns a `fetch` that has a new reviewer's cookie.
