@@ -44,6 +44,38 @@ test "an old session needs the password to delete the account" with scenarios {
   })
 }
 
+test "a reviewer who leaves takes all of their reviews, finished or not" with scenarios {
+  with_server(() => {
+    (ann, bo) = (sign_up("ann"), sign_up("bo"))
+    kept = submit(bo, session_of(1))
+    for i in 0..3 {
+      _ = finished_page(ann, submit(ann, "{header}ANNS,halt,,,", name: "ANNS{i}.csv"))
+    }
+
+    set_disk_fault(:slow(100ms))
+    _ = submit(ann, session_of(40).replace("S", "ANNS"))
+    expect scenarios.count_files_containing("ANNS") > 0
+    expect ann.delete("/me").status() == 204
+
+    wait(day * 2)  // The store erases what was removed within a day.
+    expect scenarios.count_files_containing("ANNS") == 0
+    expect finished_page(bo, kept).contains("1 of 1 symbol replayed")
+  })
+}
+
+test "a reviewer can keep 100 reviews, and has to delete one to add another" with scenarios {
+  with_server(() => {
+    ann = sign_up("ann")
+    reviews = List.filled_by(100, i => submit(ann, session_of(1), name: "{i}.csv"))
+    refused = upload(ann, session_of(1))
+    expect refused.status() == 409 and refused.contains("You have 100 reviews.")
+    expect submit(ann, session_of(1), name: "0.csv") == reviews[0]
+
+    expect ann.post("{reviews[0]}/delete", "", :form).status() == 303
+    expect upload(ann, session_of(1)).status() == 303
+  })
+}
+
 test "an upload is kept with its review, once, until that's deleted" with scenarios {
   with_server(() => {
     (ann, session) = (sign_up("ann"), header + "ACME,halt,,,\n")
