@@ -76,3 +76,51 @@ test "any file is read or refused, without a panic" (start: List<u8>, cells: Lis
   _ = problem_in(concat([start, header, "A,halt,,,"]))
   _ = problem_in("{header}A,{each("buy", "uncross", "reference")},{cells.first_items(3).join(",")}")
 }
+
+type Symbol = acme | bolt | crux
+
+type Written =
+  | order(Side, u8, Price?, Quantity)
+  | cancel(u8)
+  | reference(Price)
+  | move(Phase)
+  | print(Print)
+
+fn cents(price: Price) -> Text { "{price / 100}.{(price % 100).zero_pad(2)}" }
+
+// Returns the last four cells of a message's line, and the action that they stand for.
+fn Written.spelled(self) -> (Text, Action) {
+  match self {
+    :order(side, id, limit, quantity) => (
+      "{side.name},\"o,{id}\",{limit.map(cents) else ""},{quantity}",
+      :place(Order { id: "o,{id}", side, limit, quantity }),
+    )
+    :cancel(id) => ("cancel,{id},,", :cancel("{id}"))
+    :reference(price) => ("reference,,{cents(price)},", :set_reference(price))
+    :move(phase) => ("{phase.name},,,", :enter(phase, none))
+    :print(print) => (
+      "uncross,,{cents(print.price)},{print.volume.map(volume => "{volume}") else ""}",
+      :enter(:uncross, print),
+    )
+  }
+}
+
+// The proofs begin at a symbol's messages, so nothing else would notice one that went astray.
+test "each symbol gets just its own messages, as they were written" (
+  first: (Symbol, Written),
+  rest: List<(Symbol, Written, Bool)>,
+) {
+  ending = each("\n", "\r\n")
+  var file = copy header, line = 1, expected = Map<Text, List<Message>>()
+  for (symbol, written, follows_a_blank_line) in [(first.0, first.1, false)] + rest {
+    (cells, action) = written.spelled()
+    text = "{symbol.name},{cells}"
+    file.add(if follows_a_blank_line { "{ending}{text}{ending}" } else { "{text}{ending}" })
+    line += if follows_a_blank_line { 2 } else { 1 }
+    expected.get_or_insert(symbol.name, []).push(Message { line, text, action })
+  }
+
+  session = read_session(file, 0.01, Limits { uncrosses_per_symbol: rest.size + 1 })
+  expect session.keys() == expected.keys()
+  expect session.values().map(excerpt => excerpt.messages(0.01)) == expected.values()
+}
