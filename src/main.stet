@@ -14,6 +14,7 @@ import server/saved_state_disk
 import ./access
 import ./accounts
 import ./layout
+import ./privacy
 import ./results
 import ./reviews
 import ./state { database }
