@@ -172,7 +172,6 @@ pub proof fn only_one_price_is_best(depth: Depth, collar: Collar, low: Int, high
   claim low == high
 
   has_no_dip(depth, low, collar.reference, high)
-  prove is_inside(collar, collar.reference)
 }
 
 // As the price rises, demand never rises and supply never falls.

@@ -124,7 +124,6 @@ fn Book.fill(edit self, side: Side, volume: Size) {
     invariant left <= priority.shares(@orders(side))
     invariant priority.filled(@orders(side), left)
       == priority.filled((old self).orders(side), volume)
-    invariant if side == :buy { identical(@asks, old @asks) } else { identical(@bids, old @bids) }
 
     front = @front(side) else panic("each side has the volume that's executed")
     filled = min(left, front.quantity)
@@ -159,6 +158,8 @@ fn Book.match_fronts(edit self) -> Size {
   spec var last_price = 0
   while @front(:buy) is some(bid) and @front(:sell) is some(ask) and bid.limit >= ask.limit {
     invariant is_filled(old self, self, volume)
+
+    // All that has matched so far could have matched at the latest ask's limit.
     invariant auction.volume_at((old self).open_interest(), last_price) >= volume
 
     filled = min(bid.quantity, ask.quantity)
@@ -170,6 +171,7 @@ fn Book.match_fronts(edit self) -> Size {
     volume += filled
   }
 
+  // The fronts no longer meet, so no price could have matched more.
   prove every price: Int {
     auction.volume_at((old self).open_interest(), price) <= volume
   } by {
@@ -186,7 +188,6 @@ fn Book.expire(edit self, side: Side) {
   while @front(side) is some(front) and front.limit == market_limit(side) {
     invariant priority.without_market_orders(side, @orders(side))
       == priority.without_market_orders(side, (old self).orders(side))
-    invariant if side == :buy { identical(@asks, old @asks) } else { identical(@bids, old @bids) }
 
     @remove_front(side)
   }

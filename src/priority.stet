@@ -89,15 +89,8 @@ pub proof fn fill_lowers_every_price(side: Side, orders: [Resting], price: Int, 
   claim shares_at(side, filled(orders, volume), price)
     == max(shares_at(side, orders, price) - volume, 0)
 
-  if volume > 0 and orders.size > 0 {
-    prove if not allows(side, orders[0].interest.limit, price) {
-      shares_at(side, orders, price) == 0
-    }
-
-    prove orders == [orders[0]] + orders[1..]
-    if volume >= orders[0].interest.quantity {
-      fill_lowers_every_price(side, orders[1..], price, volume - orders[0].interest.quantity)
-    }
+  if orders.size > 0 and volume >= orders[0].interest.quantity {
+    fill_lowers_every_price(side, orders[1..], price, volume - orders[0].interest.quantity)
   }
 }
 

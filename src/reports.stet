@@ -59,8 +59,6 @@ pub fn report_on(rules: Rules, messages: [Message]) -> Report {
     page_count: pages.size,
   }
 
-  prove uncrosses.size == replayed.events.filter(event => event.outcome is :uncrossed(_)).size
-  prove is_report_of(replayed, Report { summary, pages })
   Report { summary, pages }
 }
 

@@ -135,6 +135,8 @@ fn save_report(edit state: State, viewer: access.Viewer, key: SymbolKey, report:
 
   (reviewer, id, symbol) = key
   if viewer.summary(state, id, symbol) is not none { panic("a waiting symbol has no report") }
+
+  // This step and the next tell the proof of `State.rules` which rows are being replaced.
   prove state.summaries.row(key) is some(row) and row.owner == reviewer
   state.waiting.remove(key)
   state.summaries.put(key, Private(reviewer, some(report.summary)))

@@ -13,14 +13,10 @@ proof fn put_joins_the_queue(side: Side, queue: Queue, entry: sorted.Entry<Rank,
   at = sorted.count_below(all, entry.key)
   limit = entry.value.interest.limit
   splits_at_rank(all, entry.key)
-  prove sorted.count_up_to(all, entry.key) == at
-  prove sorted.with_entry(all, entry) == all[..at] + [entry] + all[at..]
-  prove orders == orders[..at] + orders[at..]
   filter_all(orders[..at], order => priority.allows(side, order.interest.limit, limit))
   filter_none(orders[at..], order => priority.allows(side, order.interest.limit, limit))
   filter_none(orders[..at], order => not priority.allows(side, order.interest.limit, limit))
   filter_all(orders[at..], order => not priority.allows(side, order.interest.limit, limit))
-  prove priority.joined(side, orders, entry.value) == orders[..at] + [entry.value] + orders[at..]
 }
 
 proof fn removal_cancels(queue: Queue, rank: Rank, id: Str) {
@@ -28,17 +24,6 @@ proof fn removal_cancels(queue: Queue, rank: Rank, id: Str) {
   require every entry in queue.entries() { (entry.key == rank) == (entry.value.id == id) }
   claim sorted.without_key(queue.entries(), rank).map(each => each.value)
     == priority.canceled(queue.entries().map(each => each.value), id)
-
-  all = queue.entries()
-  orders = all.map(each => each.value)
-  (from, to) = (sorted.count_below(all, rank), sorted.count_up_to(all, rank))
-  splits_at_rank(all, rank)
-  prove sorted.without_key(all, rank) == all[..from] + all[to..]
-  prove orders == orders[..from] + orders[from..to] + orders[to..]
-  filter_all(orders[..from], order => order.id != id)
-  filter_none(orders[from..to], order => order.id != id)
-  filter_all(orders[to..], order => order.id != id)
-  prove priority.canceled(orders, id) == orders[..from] + orders[to..]
 }
 
 proof fn splits_at_rank(all: [sorted.Entry<Rank, Resting>], rank: Rank) {
@@ -63,5 +48,5 @@ proof fn what_is_left_at(before: Book, after: Book, volume: Int, price: Int) {
   priority.fill_lowers_every_price(:buy, before.orders(:buy), price, volume)
   priority.fill_lowers_every_price(:sell, before.orders(:sell), price, volume)
   priority.front_decides(:buy, after.orders(:buy), price)
-  priority.front_decides(:sell, after.orders(:sell), price)
+  priority.front_decides(:sell, after.orders(:sell), price)  // The sides go by the same argument.
 }
