@@ -19,11 +19,14 @@ SPEC.md leaves these open. Each has the answer that the program gives today.
 2. Continuous trading never reaches the uncross without a halt or a pre-open in between.
 3. The uncross price is inside the collar, and no price there matches more. Ties go to the smaller
    imbalance, and then to the price nearest the reference. Any other recorded price is rejected.
-4. An uncross never matches more than either side offers at its price.
+4. An uncross never matches more than either side offers at its price. It takes the same volume from
+   each side, and only from orders whose limit allows that price.
 5. The same upload always gives the same report, and an accepted upload gets all of it, even if the
    server crashes on the way.
 6. A large upload doesn't hold up a small one.
 7. Nobody sees or changes another reviewer's sessions or reports.
+8. Each symbol of a review is either waiting or reported, and the review's counts agree with its symbols'
+   reports. A report is saved whole, and stays the same until its review is deleted.
 
 ## Other rules
 - Any tick in the collar can be the uncross price, even one that no order names. Both ends of the
