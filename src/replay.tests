@@ -115,6 +115,22 @@ test "a repeated id, or a cancel of an order that isn't open, is rejected" {
     == [Outcome.refused(:duplicate_order), Outcome.refused(:order_not_open)]
 }
 
+// Each side's orders come to more than 2^56 shares, which is as far as a Size goes.
+test "the largest orders add up exactly, in an uncross and in continuous trading" {
+  count = 72_058
+  total = count * auction.max_quantity
+  opening = List.filled_by(count, i => buy("b{i}", 100, auction.max_quantity))
+    + List.filled_by(count, i => sell("s{i}", 100, auction.max_quantity))
+    + [Action.set_reference(100)]
+
+  cross = run(opening + [go(:uncross)]).crosses()[0]
+  expect cross.demand == total and cross.supply == total
+
+  // The collar keeps these orders out of the uncross.
+  expect run(opening + [:set_reference(200), go(:uncross), go(:continuous)]).continuous_volume
+    == total
+}
+
 // Prices and ids are few, so that ties, repeats and correct prints are common.
 fn random_action(edit rng: random.Rng) -> Action {
   (id, price, quantity) = ("{rng.below(30)}", 16 + rng.below(9), 1 + rng.below(4))

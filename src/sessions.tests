@@ -26,6 +26,7 @@ expect action_of("A,halt,,,") == :enter(:halt, none)
 expect action_of("A,uncross,,,") == :enter(:uncross, none)
 expect action_of("A,uncross,,10,") == :enter(:uncross, Print { price: 1000 })
 expect action_of("A,uncross,,10,0") == :enter(:uncross, Print { price: 1000, volume: 0 })
+expect problem_in("{header}A,uncross,,10,250000000000000000") == ""
 
 test "messages go to their symbols with their lines and their text, whatever the columns' order" {
   file = "\u{feff}time,type,symbol,quantity,price,order\r\n9:30,halt,B,,,\r\n\r\n9:31,halt,\"A\",,,\r\n9:29,uncross,B,,,"

@@ -93,6 +93,11 @@ def most_rejections():
     return ["A,continuous,,,"] * MAX_MESSAGES
 
 
+def most_shares():
+    orders = [f"A,buy,{i},,{10**12}" for i in range(MAX_MESSAGES - 2)]
+    return ["A,reference,,10,"] + orders + ["A,uncross,,,"]
+
+
 def most_symbols():
     day = ["reference,,10,"] + ["uncross,,11,", "halt,,,"] * 49 + ["uncross,,11,"]
     return [f"S{symbol},{message}" for symbol in range(5_000) for message in day]
@@ -103,6 +108,7 @@ def try_largest_sessions(ann):
         (busy_day, {}, "500 of 500 symbols replayed", "S499&page=1"),
         (deepest_book, {"collar": 10_000, "tick": "0.0001"}, "with 0 rejections", "A&page=1"),
         (most_rejections, {}, "with 500,000 rejections", "A&page=1000"),
+        (most_shares, {}, "1 of 1 symbol replayed", "A&page=1"),
         (most_symbols, {}, "with 250,000 rejections", "S4999&page=1"),
     ]:
         session = full_size(make())
