@@ -5,6 +5,9 @@
 pub const max_price = 1_000_000_000_000
 pub const max_quantity = 1_000_000_000_000
 
+// The most that a session has, and so the most orders that one book is ever given.
+pub const max_messages = 500_000
+
 pub type Price = Int where 1 <= it <= max_price
 pub type Quantity = Int where 1 <= it <= max_quantity
 pub type BasisPoints = Int where 0 <= it <= 10_000
@@ -16,6 +19,7 @@ pub data Interest { limit: Limit, quantity: Quantity }
 
 // The open orders on both sides, in any order.
 pub data Depth { bids: List<Interest>, asks: List<Interest> }
+  where bids.size <= max_messages and asks.size <= max_messages
 
 // The prices that are within `width` of the reference price, including both ends.
 pub data Collar { reference: Price, width: BasisPoints }

@@ -2,7 +2,7 @@
 part proofs/book
 
 import sorted { SortedMap }
-import ./auction { Depth, Interest, Limit, Price, Quantity, max_price }
+import ./auction { Depth, Interest, Limit, Price, Quantity, max_messages, max_price }
 import ./priority
 
 pub type Side = buy | sell
@@ -22,8 +22,9 @@ pub type Book {
   bids: Queue = SortedMap(),
   asks: Queue = SortedMap(),
   places: Map<Text, (Side, Rank)> = Map(),
-  arrivals: Int = 0,
+  pub readonly arrivals: Int = 0,
 }
+  claim @bids.entries().size + @asks.entries().size <= @arrivals <= max_messages
   claim is_ranked(:buy, @bids, @arrivals) and is_ranked(:sell, @asks, @arrivals)
 
   // `places` has every open order, and nothing else.
@@ -35,7 +36,7 @@ pub type Book {
   }
 
 pub fn Book.new() -> Book {
-  claim every side: Side { result.orders(side).is_empty() }
+  claim result.arrivals == 0 and every side: Side { result.orders(side).is_empty() }
 
   Book {}
 }
@@ -51,6 +52,11 @@ fn Book.queue(self, side: Side) -> edit Queue {
 
 // Adds an order without matching it. Returns false if an open order has its id.
 pub fn Book.add(edit self, order: Order) -> Bool {
+  require @arrivals < max_messages
+  claim if result {
+    @arrivals == old @arrivals + 1 and @shares_bid() <= (old self).shares_bid() + order.quantity
+  }
+
   claim result == not (old self).is_open(order.id)
   claim if result { is_added(old self, self, order) } else { identical(self, old self) }
 
@@ -74,6 +80,7 @@ pub fn Book.add(edit self, order: Order) -> Bool {
 pub fn Book.cancel(edit self, id: Str) -> Bool {
   claim result == (old self).is_open(id)
   claim is_canceled(old self, self, id)
+  claim @shares_bid() <= (old self).shares_bid()
 
   (side, rank) = @places.swap_remove(id) else return false
   proof removal_cancels(if side == :buy { @bids } else { @asks }, rank, id)
@@ -136,6 +143,7 @@ fn Book.fill(edit self, side: Side, volume: Size) {
 // order can't wait there, so what's left of one expires.
 pub fn Book.trade(edit self) -> Size {
   claim is_traded(old self, self, result)
+  claim @shares_bid() + result <= (old self).shares_bid()
 
   // Nobody is left waiting who could have traded.
   claim every bid in @orders(:buy) {
@@ -150,6 +158,7 @@ pub fn Book.trade(edit self) -> Size {
 
 fn Book.match_fronts(edit self) -> Size {
   claim is_most_that_matches(old self, result) and is_filled(old self, self, result)
+  claim @shares_bid() + result == (old self).shares_bid()
   claim every bid in @orders(:buy) {
     every ask in @orders(:sell) { bid.interest.limit < ask.interest.limit }
   }
@@ -158,6 +167,8 @@ fn Book.match_fronts(edit self) -> Size {
   spec var last_price = 0
   while @front(:buy) is some(bid) and @front(:sell) is some(ask) and bid.limit >= ask.limit {
     invariant is_filled(old self, self, volume)
+    invariant @shares_bid() + volume == (old self).shares_bid() and @shares_bid() >= 0
+    decreases (old self).shares_bid() - volume
 
     // All that has matched so far could have matched at the latest ask's limit.
     invariant auction.volume_at((old self).open_interest(), last_price) >= volume
@@ -183,11 +194,13 @@ fn Book.match_fronts(edit self) -> Size {
 
 fn Book.expire(edit self, side: Side) {
   claim @orders(side) == priority.without_market_orders(side, (old self).orders(side))
+  claim @shares_bid() <= (old self).shares_bid()
   claim if side == :buy { identical(@asks, old @asks) } else { identical(@bids, old @bids) }
 
   while @front(side) is some(front) and front.limit == market_limit(side) {
     invariant priority.without_market_orders(side, @orders(side))
       == priority.without_market_orders(side, (old self).orders(side))
+    decreases @orders(side).size
 
     @remove_front(side)
   }
@@ -237,6 +250,8 @@ pub spec fn Book.orders(self, side: Side) -> [Resting] {
 
   (if side == :buy { @bids } else { @asks }).entries().map(entry => entry.value)
 }
+
+pub spec fn Book.shares_bid(self) -> Int { priority.shares(@orders(:buy)) }
 
 pub spec fn Book.open_interest(self) -> Depth {
   claim every price: Int {

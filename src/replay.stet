@@ -1,6 +1,6 @@
 // Replays one symbol's messages under a set of rules. Nothing here uses a port, so the same
 // messages and rules always give the same result.
-import ./auction { BasisPoints, Collar, Price }
+import ./auction { BasisPoints, Collar, Price, max_messages }
 import ./book { Book, Order }
 import ./phases { Phase, Transitions }
 import ./verdicts { Print, Verdict }
@@ -58,6 +58,7 @@ spec fn keeps_to_collar(rules: Rules, event: Event) -> Bool {
 }
 
 pub fn replay(rules: Rules, messages: [Message]) -> Replayed uses nothing {
+  require messages.size <= max_messages
   claim is_replay(rules, messages, result)
   claim is_lawful_history(rules.transitions, result.events)
   claim result.last_phase == phase_after(result.events)
@@ -82,6 +83,7 @@ pub fn replay(rules: Rules, messages: [Message]) -> Replayed uses nothing {
     invariant is_lawful_history(rules.transitions, events) and market.phase == phase_after(events)
     invariant every earlier in messages[..done] { is_shown_if_a_move(earlier, events) }
     invariant every event in events { keeps_to_collar(rules, event) }
+    invariant market.book.arrivals <= done and is_covered(market)
 
     from = market.phase
     spec before = market
@@ -121,6 +123,8 @@ type Market {
 
 // Returns none for an order or a cancel that's accepted.
 fn Market.apply(edit self, rules: Rules, action: Action) -> Outcome? {
+  proved require @book.arrivals < max_messages and is_covered(self)
+  claim @book.arrivals <= old @book.arrivals + 1 and is_covered(self)
   claim is_step(rules, old self, action, result, self)
   claim if action is not :enter(_, _) { @phase == old @phase } else { result is not none }
 
@@ -140,6 +144,8 @@ fn Market.apply(edit self, rules: Rules, action: Action) -> Outcome? {
 }
 
 fn Market.enter(edit self, rules: Rules, phase: Phase, print: Print?) -> Outcome {
+  proved require is_covered(self)
+  claim @book.arrivals == old @book.arrivals and is_covered(self)
   claim is_step(rules, old self, :enter(phase, print), result, self)
 
   if not rules.transitions.allows(@phase, phase) { return :refused(:undeclared(phase)) }
@@ -157,9 +163,17 @@ fn Market.enter(edit self, rules: Rules, phase: Phase, print: Print?) -> Outcome
 }
 
 fn Market.trade_if_continuous(edit self) {
+  proved require is_covered(self)
+  claim @book.arrivals == old @book.arrivals and is_covered(self)
   claim is_settled(old self, self)
 
   if @phase == :continuous { @continuous_volume += @book.trade() }
+}
+
+// Whether the orders that have arrived could account for all that has traded and is still bid.
+// That's why the volume can't overflow.
+spec fn is_covered(market: Market) -> Bool {
+  market.continuous_volume + market.book.shares_bid() <= market.book.arrivals * auction.max_quantity
 }
 
 // ## What a replay has to do

@@ -38,6 +38,12 @@ spec fn is_report_of(replayed: Replayed, report: Report) -> Bool {
 }
 
 pub fn report_on(rules: Rules, messages: [Message]) -> Report {
+  require messages.size <= auction.max_messages
+
+  // No session that was accepted leaves a symbol waiting for good.
+  claim never panics
+  claim terminates
+
   claim result.summary.message_count == messages.size
   claim any replayed: Replayed {
     replay.is_replay(rules, messages, replayed) and is_report_of(replayed, result)

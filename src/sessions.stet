@@ -12,7 +12,7 @@ pub const max_file_bytes = 20_000_000
 const max_line_bytes = 1_000
 
 pub data Limits {
-  messages: Size = 500_000,
+  messages: Size = auction.max_messages,
   symbols: Size = 5_000,
 
   // Each uncross reads the whole book, so this bounds how long one symbol can keep a worker.
