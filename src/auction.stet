@@ -10,6 +10,10 @@ pub const max_messages = 500_000
 
 pub type Price = Int where 1 <= it <= max_price
 pub type Quantity = Int where 1 <= it <= max_quantity
+
+// The shares of any number of orders, which can come to more than a Size holds.
+pub type Shares = Int where 0 <= it
+
 pub type BasisPoints = Int where 0 <= it <= 10_000
 
 // An order's limit. A market order's is just past one end of the range of prices.
@@ -25,7 +29,7 @@ pub data Depth { bids: List<Interest>, asks: List<Interest> }
 pub data Collar { reference: Price, width: BasisPoints }
 
 // The cumulative quantity that would buy and that would sell at one price.
-pub data Cross { price: Price, demand: Size, supply: Size }
+pub data Cross { price: Price, demand: Shares, supply: Shares }
 
 pub spec fn is_inside(collar: Collar, price: Int) -> Bool {
   1 <= price <= max_price and distance(collar, price) * 10_000 <= collar.reference * collar.width
@@ -93,13 +97,13 @@ pub fn Depth.cross_at(self, price: Price) -> Cross {
   }
 }
 
-pub fn Cross.volume(self) -> Size {
+pub fn Cross.volume(self) -> Shares {
   claim result <= @demand and result <= @supply
 
   min(@demand, @supply)
 }
 
-pub fn Cross.imbalance(self) -> Size { (@demand - @supply).abs() }
+pub fn Cross.imbalance(self) -> Shares { (@demand - @supply).abs() }
 
 fn Cross.beats(self, other: Cross) -> Bool {
   if @volume() != other.volume() { return @volume() > other.volume() }

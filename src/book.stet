@@ -2,7 +2,7 @@
 part proofs/book
 
 import sorted { SortedMap }
-import ./auction { Depth, Interest, Limit, Price, Quantity, max_messages, max_price }
+import ./auction { Depth, Interest, Limit, Price, Quantity, Shares, max_messages, max_price }
 import ./priority
 
 pub type Side = buy | sell
@@ -98,7 +98,7 @@ pub fn Book.depth(self) -> Depth {
 }
 
 // Fills `volume` from the front of each side, which has to have that much.
-pub fn Book.execute(edit self, volume: Size) {
+pub fn Book.execute(edit self, volume: Shares) {
   proved require every side: Side { volume <= priority.shares(@orders(side)) }
   claim every side: Side {
     @orders(side) == priority.filled((old self).orders(side), volume)
@@ -121,7 +121,7 @@ pub fn Book.execute(edit self, volume: Size) {
   @fill(:sell, volume)
 }
 
-fn Book.fill(edit self, side: Side, volume: Size) {
+fn Book.fill(edit self, side: Side, volume: Shares) {
   proved require volume <= priority.shares(@orders(side))
   claim @orders(side) == priority.filled((old self).orders(side), volume)
   claim if side == :buy { identical(@asks, old @asks) } else { identical(@bids, old @bids) }
@@ -141,7 +141,7 @@ fn Book.fill(edit self, side: Side, volume: Size) {
 
 // Trades as in continuous trading, until no bid meets an ask, and returns the volume. A market
 // order can't wait there, so what's left of one expires.
-pub fn Book.trade(edit self) -> Size {
+pub fn Book.trade(edit self) -> Shares {
   claim is_traded(old self, self, result)
   claim @shares_bid() + result <= (old self).shares_bid()
 
@@ -156,14 +156,14 @@ pub fn Book.trade(edit self) -> Size {
   volume
 }
 
-fn Book.match_fronts(edit self) -> Size {
+fn Book.match_fronts(edit self) -> Shares {
   claim is_most_that_matches(old self, result) and is_filled(old self, self, result)
   claim @shares_bid() + result == (old self).shares_bid()
   claim every bid in @orders(:buy) {
     every ask in @orders(:sell) { bid.interest.limit < ask.interest.limit }
   }
 
-  var volume: Size = 0
+  var volume: Shares = 0
   spec var last_price = 0
   while @front(:buy) is some(bid) and @front(:sell) is some(ask) and bid.limit >= ask.limit {
     invariant is_filled(old self, self, volume)

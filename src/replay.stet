@@ -1,6 +1,6 @@
 // Replays one symbol's messages under a set of rules. Nothing here uses a port, so the same
 // messages and rules always give the same result.
-import ./auction { BasisPoints, Collar, Price, max_messages }
+import ./auction { BasisPoints, Collar, Price, Shares, max_messages }
 import ./book { Book, Order }
 import ./phases { Phase, Transitions }
 import ./verdicts { Print, Verdict }
@@ -22,7 +22,7 @@ pub type Outcome = reference_set(Price) | moved | uncrossed(Verdict) | refused(R
 // are the symbol's state before and after it.
 pub data Event { line: Size, text: Text, from: Phase, to: Phase, outcome: Outcome }
 
-pub data Replayed { events: List<Event>, last_phase: Phase, continuous_volume: Size }
+pub data Replayed { events: List<Event>, last_phase: Phase, continuous_volume: Shares }
 
 pub fn Event.is_rejection(self) -> Bool {
   match @outcome {
@@ -118,7 +118,7 @@ type Market {
   phase: Phase = :pre_open,
   reference: Price? = none,
   book: Book = Book(),
-  continuous_volume: Size = 0,
+  continuous_volume: Shares = 0,
 }
 
 // Returns none for an order or a cancel that's accepted.

@@ -1,5 +1,5 @@
 // What's saved of a symbol's replay.
-import ./auction { Cross }
+import ./auction { Cross, Shares }
 import ./phases { Phase }
 import ./replay { Event, Message, Replayed, Rules }
 
@@ -11,7 +11,7 @@ pub data Summary {
   last_phase: Phase,
   uncross_count: Size,
   last_uncross: Cross?,
-  continuous_volume: Size,
+  continuous_volume: Shares,
   rejection_count: Size,
   page_count: Size,
 }

@@ -1,7 +1,7 @@
 // Reads an uploaded session, which is a CSV file with one message on each line.
 import csv
 import error { Sentence }
-import ./auction { Price, Quantity }
+import ./auction { Price, Quantity, Shares }
 import ./book { Order, Side }
 import ./phases { Phase }
 import ./replay { Action, Message }
@@ -158,7 +158,9 @@ fn Row.quantity(self) -> Quantity {
 fn Row.print(self, tick: Tick) -> Print? {
   (price, text) = (@price(tick), @cell("quantity"))
   if text.is_empty() { return Print { price: try price } }
-  if price is some(printed) and text.to_int() is some(number) and Size.of(number) is some(volume) {
+  if price is some(printed)
+      and text.to_int() is some(number)
+      and Shares.of(number) is some(volume) {
     return Print { price: printed, volume }
   }
 

@@ -1,8 +1,8 @@
 // Checks the uncross that a session recorded against the one that the rules choose.
-import ./auction { Collar, Cross, Depth, Price }
+import ./auction { Collar, Cross, Depth, Price, Shares }
 
 // What the venue printed for an uncross. A session needn't give the volume.
-pub data Print { price: Price, volume: Size? = none }
+pub data Print { price: Price, volume: Shares? = none }
 
 // The ways that a print can break the rules, in the order that they're checked.
 pub type Fault =
@@ -92,7 +92,7 @@ pub fn judge(depth: Depth, collar: Collar, print: Print?) -> Verdict {
   Verdict { collar, chosen, misprint: fault.map(found => Misprint { fault: found, at }) }
 }
 
-fn first_fault(collar: Collar, chosen: Cross, at: Cross, printed_volume: Size?) -> Fault? {
+fn first_fault(collar: Collar, chosen: Cross, at: Cross, printed_volume: Shares?) -> Fault? {
   (low, high) = collar.ends()
   if at.price < low or at.price > high { return :outside_collar }
   if at.volume() < chosen.volume() { return :less_volume }
