@@ -6,7 +6,7 @@ import server/two_worlds
 import server/scenarios {
   Reply, TestClient, anonymous, as_user, becomes_true, day, kill, set_disk_fault, start, wait,
 }
-import ./scenes { finished_page, header, log_in, session_of, sign_up, submit, upload }
+import ./scenes { finished_page, header, log_in, send_form, session_of, sign_up, submit, upload }
 
 fn with_server(scenario: fn()) { scenarios.run(main, scenario) }
 
@@ -113,6 +113,17 @@ test "an upload with a bad line or bad rules is refused, and nothing is kept" wi
     }
 
     expect not ann.get("/reviews").contains("monday.csv")
+  })
+}
+
+test "transitions that are sent as a file are refused, and not replaced by the standard ones"
+    with scenarios {
+  with_server(() => {
+    refused = send_form(sign_up("ann"), [
+      :file("session", "monday.csv", "text/csv", session_of(1)),
+      :file("transitions", "rules.txt", "text/plain", "pre_open>halt halt>continuous"),
+    ])
+    expect refused.status() == 400 and refused.contains("The form takes one file")
   })
 }
 

@@ -21,6 +21,10 @@ pub fn upload(
 ) -> Reply {
   var parts: List<multipart.Part> = [:file("session", name, "text/csv", session)]
   for (field, value) in fields { parts.push(:field(field, value)) }
+  send_form(client, parts)
+}
+
+pub fn send_form(client: TestClient, parts: [multipart.Part]) -> Reply {
   form = multipart.encode(parts) catch _ { panic("a test sends plain names") }
   client.with_header("content-type", form.content_type)
     .call_with_bytes("POST", "/reviews", form.body)
