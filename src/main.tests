@@ -1,4 +1,5 @@
 // These tests run the real server on a simulated network, disk and clock.
+import multipart
 import tasks
 import server/access_test { Customer }
 import server/request_search
@@ -124,6 +125,33 @@ test "transitions that are sent as a file are refused, and not replaced by the s
       :file("transitions", "rules.txt", "text/plain", "pre_open>halt halt>continuous"),
     ])
     expect refused.status() == 400 and refused.contains("The form takes one file")
+  })
+}
+
+// None of these values is a default, so the results page shows it only if it was used.
+test "whatever is sent with a session is either used or refused" with scenarios {
+  with_server(() => {
+    (field, value, shown) = each(
+      ("collar", "123", "123 basis points"),
+      ("tick", "0.25", "the tick is 0.25"),
+      ("transitions", "halt>continuous", "<code>halt&gt;continuous</code>"),
+      ("session", "{header}OTHER,halt,,,", "OTHER"),
+    )
+
+    name = each(copy field, field.upper_ascii(), "{field}s", "{field}[]")
+    part: multipart.Part = if each(false, true) {
+      :file(name, "sent.txt", "", value)
+    } else {
+      :field(name, value)
+    }
+
+    ann = sign_up("ann")
+    reply = send_form(ann, [:file("session", "monday.csv", "text/csv", session_of(1)), part])
+    if name == field and field != "session" and part is :field(_, _) {
+      expect finished_page(ann, reply.header("location")).contains(shown)
+    } else {
+      expect reply.status() == 400 and not ann.get("/reviews").contains("monday.csv")
+    }
   })
 }
 
