@@ -44,6 +44,7 @@ SPEC.md leaves these open. Each has the answer that the program gives today.
   number. One tick size covers every symbol in a review.
 - A line has at most 1,000 bytes. A symbol has 1 to 32 printable ASCII characters, and its case matters.
   A price is at most 10^12 ticks, and an order at most 10^12 shares.
+- An upload with any other field than the form's, or with a rule that's sent as a file, is refused.
 - Uploading the same file again, with the same name and rules, leads to the review that's already there.
 - There are eight workers. A reviewer uses at most three and a review two, and a free one goes to the
   reviewer who has fewest. A replay isn't interrupted, so if they're all busy, a newcomer waits for one

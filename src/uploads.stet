@@ -51,6 +51,7 @@ pub fn upload_form() -> Html {
 fn upload(caller: SignedIn<Text>, request: Request, form: multipart.Form) -> Response {
   (tick, rules) = (tick_in(form.fields), rules_in(form.fields))
   sent = form.file("session") else fail error.bad_request("Choose a session's file.")
+  refuse_unread_parts(form)
   name = sent.header.client_file_name.first_bytes(200)
   if sent.content.size > max_file_bytes {
     fail error.new(413, "A session's file can have at most {max_file_bytes} bytes.")
@@ -78,6 +79,15 @@ fn upload(caller: SignedIn<Text>, request: Request, form: multipart.Form) -> Res
   )
 
   http.redirect("/reviews/{id}")
+}
+
+// Otherwise a rule that's misspelled, or sent as a file, would quietly be replaced by its default.
+fn refuse_unread_parts(form: multipart.Form) {
+  error.check(
+    form.files.all(file => file.header.field_name == "session")
+      and form.fields.all.all(((name, _)) => name is "collar" | "tick" | "transitions"),
+    "The form takes one file, session, and the text fields collar, tick and transitions.",
+  )
 }
 
 fn tick_in(fields: multipart.Fields) -> Tick {
