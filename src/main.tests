@@ -200,6 +200,28 @@ test "a reviewer's large upload doesn't hold up their own small one" with scenar
   })
 }
 
+// Has four reviewers upload 100 reviews each, which is more than the server runs at once.
+fn crowd_the_server() {
+  crowd = List.filled_by(4, i => sign_up("crowd{i}"))
+  _ = tasks.map_index(400, max_tasks: 40, i => {
+    submit(crowd[i % 4], session_of(30), name: "{i}.csv")
+  })
+}
+
+test "a large upload doesn't hold up a small one when hundreds of reviews are running"
+    with scenarios {
+  set_time_limit(5m)
+  with_server(() => {
+    ann = sign_up("ann")
+    set_disk_fault(:slow(10ms))
+    crowd_the_server()
+    _ = submit(ann, session_of(200))
+    _ = submit(ann, session_of(1))
+    while not ann.get("/reviews").body.contains("<td>1 of 1<") {}
+    expect finished_count(ann) < 50
+  })
+}
+
 // Creates a reviewer with a finished review. The next three tests find each route by themselves.
 fn set_up_customer(name: Str) -> Customer {
   (owner, spare) = (sign_up(name), log_in(name))
