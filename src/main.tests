@@ -163,17 +163,19 @@ test "every symbol is replayed in the background" with scenarios {
   })
 }
 
-// How many symbols have been replayed, over all of the client's reviews.
-fn finished_count(client: TestClient) -> Int {
-  var count = 0
+// How many symbols have been replayed in each of the client's reviews.
+fn finished_counts(client: TestClient) -> List<Int> {
+  var counts = List<Int>()
   for cell in client.get("/reviews").body.cut_text("</table>").0.split_text("<td>") {
     if cell.cut_text(" of ") is (finished, some(_)) {
-      count += finished.to_int() else panic("it's a count")
+      counts.push(finished.to_int() else panic("it's a count"))
     }
   }
 
-  count
+  counts
 }
+
+fn finished_count(client: TestClient) -> Int { finished_counts(client).sum() }
 
 test "reviewers take turns, however many reviews one of them has" with scenarios {
   with_server(() => {
@@ -208,17 +210,32 @@ fn crowd_the_server() {
   })
 }
 
-test "a large upload doesn't hold up a small one when hundreds of reviews are running"
+type Backlog = crowded | crowded_after_a_restart | at_own_limit
+
+test "whatever the backlog, a small upload is done before any large one is half done"
     with scenarios {
   set_time_limit(5m)
   with_server(() => {
-    ann = sign_up("ann")
+    (ann, backlog) = (sign_up("ann"), each(Backlog.all))
     set_disk_fault(:slow(10ms))
-    crowd_the_server()
-    _ = submit(ann, session_of(200))
+    if backlog is :at_own_limit {
+      large =
+        tasks.map_index(100, max_tasks: 40, i => submit(ann, session_of(100), name: "{i}.csv"))
+      expect ann.post("{large[0]}/delete", "", :form).status() == 303
+    } else {
+      crowd_the_server()
+      _ = submit(ann, session_of(100))
+    }
+
     _ = submit(ann, session_of(1))
-    while not ann.get("/reviews").body.contains("<td>1 of 1<") {}
-    expect finished_count(ann) < 50
+    if backlog is :crowded_after_a_restart {
+      kill()
+      start([])
+      set_disk_fault(:slow(10ms))
+    }
+
+    while not ann.get("/reviews").body.contains("<td>1 of 1<") { wait(100ms) }
+    expect finished_counts(ann).all(count => count < 50)
   })
 }
 
