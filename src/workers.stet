@@ -8,6 +8,7 @@ import error
 import json { Json }
 import runtime
 import sha256
+import system
 import tasks
 import server/http
 import server/jobs
@@ -27,7 +28,10 @@ const worker_count = 8
 const workers_per_reviewer = 3
 const workers_per_review = 2
 
+// Only so many jobs run at once. So each ends after a few symbols, and leaves the rest of its
+// review to a new one at the back of the line.
 const max_running_reviews = 512
+const symbols_per_turn = 20
 
 pub locked port Replays = work_queue.Queue<SymbolKey, ()>
 
@@ -36,7 +40,8 @@ pub fn new_queue() -> work_queue.Queue<SymbolKey, ()> {
   work_queue.new(max_running_reviews * workers_per_review, reserve: 0)
 }
 
-data Unfinished { reviewer: Text, review: Text }
+// `after` is the last symbol that an earlier turn took.
+data Unfinished { reviewer: Text, review: Text, after: Text = "" }
 Unfinished is Json { is_saved = true }
 
 data UnfinishedReviews {}
@@ -61,7 +66,13 @@ pub fn add_background(edit router: http.Router<Text>) {
       try_timeout: 1h,
     }
 
-    UnfinishedReviews {}.run_calls(database, :exact, job => finish_review(job.value), options)
+    UnfinishedReviews {}.run(
+      database,
+      :exact,
+      job => take_turn(job.value),
+      queue_next_turn,
+      options,
+    )
   })
 
   database.background(edit router, operator => run_workers(key => replay_symbol(operator, key)))
@@ -71,17 +82,32 @@ fn run_workers(replay: concurrent fn(SymbolKey) fails error.Error) {
   tasks.each_index(worker_count, _ => work_queue.worker(Replays, key => replay(key)))
 }
 
-fn finish_review(job: Unfinished) {
-  keys = store.read_state(
-    database.state(),
-    state => state.waiting.all().under((job.reviewer, job.review)).keys(),
-  )
+// Replays a review's next few symbols, and returns the job for its next turn if it needs one.
+fn take_turn(job: Unfinished) -> Unfinished? {
+  keys = waiting_after(job, job.after, symbols_per_turn)
+  if keys.size < symbols_per_turn {
+    // The last turn goes back for any symbols that failed, and is tried until none is left.
+    hand_over_all(job.reviewer, waiting_after(job, "", system.no_limit))
+    return none
+  }
 
-  hand_over_review(job.reviewer, keys)
+  hand_over_all(job.reviewer, keys) catch _ {}  // What failed is still waiting, for the last turn.
+  Unfinished { ..job, after: keys[keys.size - 1].2 }
 }
 
-// Waits until each of a review's symbols has been replayed.
-fn hand_over_review(reviewer: Str, keys: [SymbolKey]) {
+fn waiting_after(job: Unfinished, symbol: Str, limit: Int) -> List<SymbolKey> {
+  store.read_state(database.state(), state => {
+    waiting = state.waiting.all().under((job.reviewer, job.review))
+    waiting.after((job.reviewer, job.review, symbol)).limit(limit).keys()
+  })
+}
+
+fn queue_next_turn(edit _state: State, edit tx: Tx, _job: Unfinished, next: Unfinished?) {
+  if next is some(job) { UnfinishedReviews {}.add(edit tx, job.reviewer, job) }
+}
+
+// Waits until each of these symbols has been replayed.
+fn hand_over_all(reviewer: Str, keys: [SymbolKey]) {
   runtime.set_tenant(tenant_number(reviewer))
 
   // A symbol that fails doesn't stop the others.

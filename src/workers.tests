@@ -133,7 +133,7 @@ fn beside_slow_reviews(reviewers: [Text], review_count: Int, scene: fn() fails e
     () => tasks.each_index(reviewers.size * review_count, i => {
       reviewer = reviewers[i / review_count]
       keys = List.filled_by(10, n => (reviewer, "{i}", "SLOW{n}"))
-      hand_over_review(reviewer, keys) catch _ { expect tasks.is_canceled() }
+      hand_over_all(reviewer, keys) catch _ { expect tasks.is_canceled() }
     }),
   )
 
@@ -142,7 +142,7 @@ fn beside_slow_reviews(reviewers: [Text], review_count: Int, scene: fn() fails e
 
 fn time_for_a_small_review(reviewer: Str) -> Duration {
   began = Clock.monotonic()
-  hand_over_review(reviewer, [(copy reviewer, "small", "QUICK")])
+  hand_over_all(reviewer, [(copy reviewer, "small", "QUICK")])
   Clock.monotonic() - began
 }
 
