@@ -159,6 +159,16 @@ test("the page still fills in if its stream is refused, as by a proxy in a resta
   assert.deepEqual([tab.main, tab.reads.length], [finished("2"), 0]);
 });
 
+test("a proxy's own reply leaves the page as it is, and it still fills in", async () => {
+  const tab = scriptedTab();
+  tab.events.receive("changed");
+  await tab.answer(429, "<h1>Too many requests</h1>");
+  assert.deepEqual([tab.main, tab.isClosed()], [unfinished("0"), false]);
+
+  await tab.answer(200, finished("1"));
+  assert.equal(tab.main, finished("1"));
+});
+
 // ## With the built server
 
 // Returns a `fetch` that has a new reviewer's cookie.
