@@ -162,8 +162,12 @@ test("the page still fills in if its stream is refused, as by a proxy in a resta
 test("a proxy's own reply leaves the page as it is, and it still fills in", async () => {
   const tab = scriptedTab();
   tab.events.receive("changed");
-  await tab.answer(429, "<h1>Too many requests</h1>");
-  assert.deepEqual([tab.main, tab.isClosed()], [unfinished("0"), false]);
+  for (const status of [200, 401, 403, 404, 408, 429, 502]) {
+    for (const html of ["", "Try later", "<h1>Wait</h1><script src='/check.js'></script>"]) {
+      await tab.answer(status, html);
+      assert.deepEqual([tab.main, tab.isClosed()], [unfinished("0"), false], `${status} ${html}`);
+    }
+  }
 
   await tab.answer(200, finished("1"));
   assert.equal(tab.main, finished("1"));
