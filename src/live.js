@@ -28,10 +28,12 @@ async function refresh() {
   const response = await fetch(location.href, { cache: "no-store" });
   if (response.status >= 500) throw new Error("the server is busy");
   const page = new DOMParser().parseFromString(await response.text(), "text/html");
+  const main = page.querySelector("main");
+  if (!main) throw new Error("something else answered, such as a proxy");
 
   // The server leaves this script out once there's nothing more to wait for. Until then, a page
   // whose stream was refused has to keep asking.
   if (!page.querySelector("script")) events.close();
   else if (events.readyState === EventSource.CLOSED) isStale = true;
-  document.querySelector("main").replaceWith(page.querySelector("main"));
+  document.querySelector("main").replaceWith(main);
 }
