@@ -166,6 +166,7 @@ fn Book.match_fronts(edit self) -> Shares {
   var volume: Shares = 0
   spec var last_price = 0
   while @front(:buy) is some(bid) and @front(:sell) is some(ask) and bid.limit >= ask.limit {
+    // Each side has lost `volume` shares from its front.
     invariant is_filled(old self, self, volume)
     invariant @shares_bid() + volume == (old self).shares_bid() and @shares_bid() >= 0
     decreases (old self).shares_bid() - volume

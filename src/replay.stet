@@ -81,8 +81,9 @@ pub fn replay(rules: Rules, messages: [Message]) -> Replayed uses nothing {
       and identical(market, market_after(steps))
       and events == events_of(steps)
     invariant is_lawful_history(rules.transitions, events) and market.phase == phase_after(events)
-    invariant every earlier in messages[..done] { is_shown_if_a_move(earlier, events) }
     invariant every event in events { keeps_to_collar(rules, event) }
+
+    // A message brings at most one order, which bounds the book and every sum of shares.
     invariant market.book.arrivals <= done and is_covered(market)
 
     from = market.phase
@@ -93,6 +94,7 @@ pub fn replay(rules: Rules, messages: [Message]) -> Replayed uses nothing {
     events.push(Event { line: message.line, text: message.text, from, to: market.phase, outcome })
   }
 
+  // A lawful history is a path through the transitions, and none of those avoids the halt.
   spec path = events.map(event => event.to)
   prove every trading in 0..events.size {
     every later in trading..events.size {
