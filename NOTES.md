@@ -9,10 +9,16 @@ SPEC.md leaves these open. Each has the answer that the program gives today.
   standard set. A set that would let continuous trading skip the halt or pre-open is refused.
 - **Do trades move the reference price?** No. Only a `reference` message does.
 - **What is the price when nothing can match inside the collar?** The same tie-breaks choose one, and
-  its volume is 0.
+  its volume is 0. So with a lone bid at the reference, they choose one tick above it, where there's no
+  imbalance, and a print of 0 at the reference is rejected. Such an uncross could use the reference instead.
 - **What if the collar leaves the book crossed?** Those orders match once continuous trading begins.
   The collar applies only to the uncross.
 - **Do reviewers share reviews?** No. Anyone who can reach the server may join, and sees only their own.
+  Nothing limits how many join, and each gets their own share of the workers and of the disk.
+- **Can a cancel be partial?** No. Its quantity isn't read, so a cancel of 40 removes an order of 100,
+  with no warning. It could reduce the order, or refuse the upload.
+- **Does an uncross with no reference price move the symbol?** No. So under the standard transitions, its
+  move to continuous trading is rejected too, and it doesn't trade until it has a reference and uncrosses.
 
 ## What must always hold
 1. A symbol only moves along the declared transitions.
@@ -48,6 +54,9 @@ SPEC.md leaves these open. Each has the answer that the program gives today.
 - Uploading the same file again, with the same name and rules, leads to the review that's already there.
 - There are eight workers. A reviewer uses at most three and a review two, and a free one goes to the
   reviewer who has fewest. A replay isn't interrupted, so if they're all busy, a newcomer waits for one
-  symbol. The slowest that the limits allow takes about 7 s of CPU time.
-- If an unfinished results page is refused its event stream, it reads itself again every half second.
+  symbol. The slowest that the limits allow takes 4 to 12 s, depending on the machine.
+- A reviewer's own reviews take turns, so a new one waits for about two symbols of each that's running.
+  With hundreds of reviews running on the server, that can be 20 symbols of each.
+- If an unfinished results page is refused its event stream, it reads itself again every half second. It
+  does the same while its reads fail, or something other than the server answers them.
 - `DELETE /me` removes a reviewer, with all of their reviews.
