@@ -1,24 +1,7 @@
 # Notes
 
 ## Open questions
-SPEC.md leaves these open. Each has the answer that the program gives today.
-
-- **What follows a rejected uncross price?** The symbol uncrosses at the price that the rules choose,
-  and the replay goes on from there. Leaving it halted would reject the rest of its day for one fault.
-- **Which transitions are declared?** Those that the reviewer proposes with the upload, or else a
-  standard set. A set that would let continuous trading skip the halt or pre-open is refused.
-- **Do trades move the reference price?** No. Only a `reference` message does.
-- **What is the price when nothing can match inside the collar?** The same tie-breaks choose one, and
-  its volume is 0. So with a lone bid at the reference, they choose one tick above it, where there's no
-  imbalance, and a print of 0 at the reference is rejected. Such an uncross could use the reference instead.
-- **What if the collar leaves the book crossed?** Those orders match once continuous trading begins.
-  The collar applies only to the uncross.
-- **Do reviewers share reviews?** No. Anyone who can reach the server may join, and sees only their own.
-  Nothing limits how many join, and each gets their own share of the workers and of the disk.
-- **Can a cancel be partial?** No. Its quantity isn't read, so a cancel of 40 removes an order of 100,
-  with no warning. It could reduce the order, or refuse the upload.
-- **Does an uncross with no reference price move the symbol?** No. So under the standard transitions, its
-  move to continuous trading is rejected too, and it doesn't trade until it has a reference and uncrosses.
+None.
 
 ## What must always hold
 1. A symbol only moves along the declared transitions.
@@ -27,21 +10,32 @@ SPEC.md leaves these open. Each has the answer that the program gives today.
    imbalance, and then to the price nearest the reference. Any other recorded price is rejected.
 4. An uncross never matches more than either side offers at its price. It takes the same volume from
    each side, and only from orders whose limit allows that price.
-5. The same upload always gives the same report, and an accepted upload gets all of it, even if the
-   server crashes on the way.
+5. The same upload always gives the same report. An accepted upload gets all of it, under the rules that
+   were sent with it, even if the server crashes on the way.
 6. A large upload doesn't hold up a small one.
 7. Nobody sees or changes another reviewer's sessions or reports.
 8. Each symbol of a review is either waiting or reported, and the review's counts agree with its symbols'
    reports. A report is saved whole, and stays the same until its review is deleted.
 
 ## Other rules
+- The declared transitions are those that the reviewer proposes with the upload, or else a standard set.
+  A set that would let continuous trading skip the halt or pre-open is refused.
+- Only a `reference` message moves the reference price. Trades don't.
+- An uncross with no reference price is rejected, and doesn't move the symbol. So under the standard
+  transitions, its move to continuous trading is rejected too.
 - Any tick in the collar can be the uncross price, even one that no order names. Both ends of the
   collar are inside it.
+- When nothing can match inside the collar, the same tie-breaks choose a price, and its volume is 0. With
+  a lone bid at the reference, that's one tick above it, so a print of 0 at the reference is rejected.
+- The collar applies only to the uncross. Orders that it leaves crossed match once continuous trading
+  begins.
 - Orders fill by price and then by arrival, with market orders first. They're accepted in every state,
   and match only in an uncross or in continuous trading.
 - What's left of a market order expires in continuous trading.
 - A rejected message changes nothing, except for a misprinted uncross. That gets one rejection, for
   the first of these that it breaks: collar, volume, imbalance, nearness, printed quantity.
+- After a misprinted uncross, the symbol uncrosses at the price that the rules choose, and the replay goes
+  on from there.
 - A printed quantity has to be all that matches at the price, and no less.
 - A move to the state that a symbol is already in is an undeclared transition.
 - An order whose id is still open is rejected, and so is a cancel of one that isn't. Under other rules
@@ -52,11 +46,14 @@ SPEC.md leaves these open. Each has the answer that the program gives today.
   A price is at most 10^12 ticks, and an order at most 10^12 shares.
 - An upload with any other field than the form's, or with a rule that's sent as a file, is refused.
 - Uploading the same file again, with the same name and rules, leads to the review that's already there.
+- Anyone who can reach the server may join, and has reviews of their own. Nothing limits how many join,
+  and each gets their own share of the workers and of the disk.
 - There are eight workers. A reviewer uses at most three and a review two, and a free one goes to the
   reviewer who has fewest. A replay isn't interrupted, so if they're all busy, a newcomer waits for one
   symbol. The slowest that the limits allow takes 4 to 12 s, depending on the machine.
 - A reviewer's own reviews take turns, so a new one waits for about two symbols of each that's running.
-  With hundreds of reviews running on the server, that can be 20 symbols of each.
+  With hundreds of reviews running on the server, that can be 20 symbols of each. So a small upload may
+  wait behind its own reviewer's slow ones.
 - If an unfinished results page is refused its event stream, it reads itself again every half second. It
   does the same while its reads fail, or something other than the server answers them.
 - `DELETE /me` removes a reviewer, with all of their reviews.
