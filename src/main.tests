@@ -117,6 +117,15 @@ test "an upload with a bad line or bad rules is refused, and nothing is kept" wi
   })
 }
 
+test "a cancel's quantity that can't be read refuses the upload" with scenarios {
+  with_server(() => {
+    (ann, quantity) = (sign_up("ann"), each("0", "-5", "abc", "1000000000001"))
+    refused = upload(ann, "{header}A,buy,b1,10.00,100\nA,cancel,b1,,{quantity}\n")
+    expect refused.status() == 400 and refused.contains("Line 3: the quantity isn't")
+    expect not ann.get("/reviews").contains("monday.csv")
+  })
+}
+
 test "transitions that are sent as a file are refused, and not replaced by the standard ones"
     with scenarios {
   with_server(() => {

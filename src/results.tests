@@ -1,4 +1,4 @@
-import server/scenarios { set_disk_fault }
+import server/scenarios { TestClient, set_disk_fault }
 import ./main
 import ./scenes { finished_page, header, rows_in, session_of, sign_up, submit }
 
@@ -72,6 +72,47 @@ test "the proposed rules decide what's rejected" with scenarios {
       expect rows_in(page, "Rejections").map(row => copy row.split_text(" | ").list()[1]).join(" ")
         == rejected
     }
+  })
+}
+
+// Replays one symbol's lines, which are separated by spaces. Returns its last uncross, and then the
+// line and the rule of each rejection.
+fn outcome_of(client: TestClient, lines: Str, fields: [(Str, Str)] = []) -> List<Text> {
+  page = finished_page(client, submit(client, header + lines.replace(" ", "\n"), fields))
+  var outcome: List<Text> = [rows_in(page, "Symbols")[0].split_text(" | ").list()[4]]
+  if page.contains("<p>None.</p>") { return outcome }
+
+  for row in rows_in(page, "Rejections") {
+    cells = row.split_text(" | ").list()
+    outcome.push("{cells[1]}: {cells[3]}")
+  }
+
+  outcome
+}
+
+test "a partial cancel leaves the rest of the order to trade" with scenarios {
+  scenarios.run(main.main, () => {
+    lines = "A,reference,,10.00, A,buy,b1,10.00,100 A,sell,s1,10.00,100 A,cancel,b1,,40 "
+      + "A,uncross,,10.00,60"
+    expect outcome_of(sign_up("ann"), lines) == ["60 at 10.00"]
+  })
+}
+
+test "an order keeps its place after a partial cancel" with scenarios {
+  scenarios.run(main.main, () => {
+    lines = "A,reference,,10.00, A,buy,b1,10.00,100 A,buy,b2,10.00,100 A,cancel,b1,,40 "
+      + "A,sell,s1,10.00,60 A,uncross,,10.00,60 A,cancel,b1,, A,cancel,b2,,"
+    expect outcome_of(sign_up("ann"), lines)
+      == ["60 at 10.00", "8: Only an open order can be canceled"]
+  })
+}
+
+test "a cancel of all that's left, or more, removes the order and isn't rejected" with scenarios {
+  scenarios.run(main.main, () => {
+    lines = "A,buy,b1,10.00,100 A,cancel,b1,,100 A,cancel,b1,, "
+      + "A,buy,b2,10.00,100 A,cancel,b2,,150 A,cancel,b2,,1"
+    expect outcome_of(sign_up("ann"), lines)
+      == ["", "4: Only an open order can be canceled", "7: Only an open order can be canceled"]
   })
 }
 
