@@ -77,9 +77,25 @@ pub fn Book.add(edit self, order: Order) -> Bool {
 }
 
 // Returns false if no open order has this id.
-pub fn Book.cancel(edit self, id: Str) -> Bool {
+pub fn Book.cancel(edit self, id: Str, quantity: Quantity?) -> Bool {
   claim result == (old self).is_open(id)
-  claim is_canceled(old self, self, id)
+  claim is_canceled(old self, self, id, quantity)
+
+  // It never takes off more shares than it names.
+  claim if quantity is some(named) { @shares_open() >= (old self).shares_open() - named }
+
+  // It never changes another order.
+  claim every side: Side {
+    priority.all_but(@orders(side), id) == priority.all_but((old self).orders(side), id)
+  }
+
+  // It never costs an order its place.
+  claim if @is_open(id) {
+    every side: Side {
+      @orders(side).map(order => order.id) == (old self).orders(side).map(order => order.id)
+    }
+  }
+
   claim @shares_bid() <= (old self).shares_bid()
 
   (side, rank) = @places.swap_remove(id) else return false
@@ -254,6 +270,8 @@ pub spec fn Book.orders(self, side: Side) -> [Resting] {
 
 pub spec fn Book.shares_bid(self) -> Int { priority.shares(@orders(:buy)) }
 
+spec fn Book.shares_open(self) -> Int { @shares_bid() + priority.shares(@orders(:sell)) }
+
 pub spec fn Book.open_interest(self) -> Depth {
   claim every price: Int {
     auction.demand_at(result, price) == priority.shares_at(:buy, @orders(:buy), price)
@@ -304,9 +322,9 @@ pub spec fn is_added(before: Book, after: Book, order: Order) -> Bool {
   }
 }
 
-pub spec fn is_canceled(before: Book, after: Book, id: Str) -> Bool {
+pub spec fn is_canceled(before: Book, after: Book, id: Str, quantity: Quantity?) -> Bool {
   every side: Side {
-    after.orders(side) == priority.canceled(before.orders(side), id)
+    after.orders(side) == priority.canceled(before.orders(side), id, quantity)
   }
 }
 

@@ -37,14 +37,14 @@ test "trading stops once no bid meets an ask" {
 test "what's left of a market order expires, but not of one at the last price" {
   var book = book_of([("a", :sell, 100, 5), ("b", :buy, none, 12), ("c", :buy, max_price, 1)])
   expect book.trade() == 5
-  expect book.shown(:buy) == "c:1" and not book.cancel("b")
+  expect book.shown(:buy) == "c:1" and not book.cancel("b", none)
 }
 
 test "an id is taken for as long as its order is open" {
   var book = book_of([("a", :buy, 100, 5)])
   again = Order { id: "a", side: :sell, limit: 100, quantity: 1 }
   expect not book.add(again)
-  expect book.cancel("a") and not book.cancel("a")
+  expect book.cancel("a", none) and not book.cancel("a", none)
   expect book.add(again)
   expect book.depth() == Depth { bids: [], asks: [Interest { limit: 100, quantity: 1 }] }
 }

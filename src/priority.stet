@@ -1,6 +1,6 @@
 // What NOTES.md says of one side of the book, as a plain list of its orders in the order that they
 // fill. This is only for the proofs, and the code never calls it.
-import ./auction { Interest }
+import ./auction { Interest, Quantity }
 import ./book { Resting, Side }
 
 // Whether an order with this limit may trade at `price`.
@@ -45,8 +45,19 @@ pub spec fn joined(side: Side, orders: [Resting], new: Resting) -> [Resting] {
     + out_of_reach(side, orders, limit)
 }
 
-pub spec fn canceled(orders: [Resting], id: Str) -> [Resting] {
+pub spec fn all_but(orders: [Resting], id: Str) -> [Resting] {
   orders.filter(order => order.id != id)
+}
+
+// A cancel takes `quantity` shares off its order, which stays where it is if it has more than that.
+// Otherwise, or if there's no quantity, the order goes.
+pub spec fn canceled(orders: [Resting], id: Str, quantity: Quantity?) -> [Resting] {
+  orders.filter_map(order => {
+    if order.id != id { return some(order) }
+    left = order.interest.quantity - try quantity
+    if left <= 0 { return none }
+    Resting { ..order, interest: Interest { ..order.interest, quantity: left } }
+  })
 }
 
 // What's left once `volume` shares have been taken from the front.

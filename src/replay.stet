@@ -1,14 +1,19 @@
 // Replays one symbol's messages under a set of rules. Nothing here uses a port, so the same
 // messages and rules always give the same result.
-import ./auction { BasisPoints, Collar, Price, Shares, max_messages }
+import ./auction { BasisPoints, Collar, Price, Quantity, Shares, max_messages }
 import ./book { Book, Order }
 import ./phases { Phase, Transitions }
 import ./verdicts { Print, Verdict }
 
 pub data Rules { transitions: Transitions, collar: BasisPoints }
 
-// Only a message that enters the uncross has a print.
-pub type Action = set_reference(Price) | place(Order) | cancel(Text) | enter(Phase, Print?)
+// A cancel with no quantity is of the whole order. Only a message that enters the uncross has a
+// print.
+pub type Action =
+  | set_reference(Price)
+  | place(Order)
+  | cancel(Text, Quantity?)
+  | enter(Phase, Print?)
 
 // `text` is the message as it was written, on that line of the session's file.
 pub data Message { line: Size, text: Text, action: Action }
@@ -140,7 +145,11 @@ fn Market.apply(edit self, rules: Rules, action: Action) -> Outcome? {
       @trade_if_continuous()
       none
     }
-    :cancel(id) => if @book.cancel(id) { none } else { :refused(:order_not_open) }
+    :cancel(id, quantity) => if @book.cancel(id, quantity) {
+      none
+    } else {
+      :refused(:order_not_open)
+    }
     :enter(phase, print) => @enter(rules, phase, print)
   }
 }
@@ -231,7 +240,7 @@ spec fn events_of(steps: [Step]) -> [Event] {
 spec fn refusal_of(rules: Rules, market: Market, action: Action) -> Refusal? {
   match action {
     :place(order) if market.book.is_open(order.id) => :duplicate_order
-    :cancel(id) if not market.book.is_open(id) => :order_not_open
+    :cancel(id, _) if not market.book.is_open(id) => :order_not_open
     :enter(phase, _) if not rules.transitions.allows(market.phase, phase) => :undeclared(phase)
     :enter(:uncross, _) if market.reference is none => :no_reference
     else => none
@@ -257,8 +266,8 @@ spec fn is_step(
       book.is_added(before.book, added, order)
         and is_settled(Market { ..before, book: added }, after)
     }
-    :cancel(id) => outcome is none
-      and book.is_canceled(before.book, after.book, id)
+    :cancel(id, quantity) => outcome is none
+      and book.is_canceled(before.book, after.book, id, quantity)
       and identical(after, Market { ..before, book: after.book })
     :enter(:uncross, print) => outcome is some(:uncrossed(verdict))
       and before.reference is some(reference)

@@ -110,7 +110,7 @@ test "orders that cross only outside the collar match once trading is continuous
 }
 
 test "a repeated id, or a cancel of an order that isn't open, is rejected" {
-  day = run([buy("a", 100, 1), sell("a", 100, 1), :cancel("a"), :cancel("a")])
+  day = run([buy("a", 100, 1), sell("a", 100, 1), :cancel("a", none), :cancel("a", none)])
   expect day.events.map(event => event.outcome)
     == [Outcome.refused(:duplicate_order), Outcome.refused(:order_not_open)]
 }
@@ -135,16 +135,17 @@ test "the largest orders add up exactly, in an uncross and in continuous trading
 fn random_action(edit rng: random.Rng) -> Action {
   (id, price, quantity) = ("{rng.below(30)}", 16 + rng.below(9), 1 + rng.below(4))
   limit: Price? = if rng.below(8) == 0 { none } else { price }
-  match rng.below(16) {
+  match rng.below(18) {
     0 => :set_reference(price)
-    1 => :cancel(id)
+    1 => :cancel(id, none)
     2 => :enter(:uncross, Print {
       price,
       volume: if rng.below(2) == 0 { none } else { rng.below(6) },
     })
     3..=5 => go(Phase.all[rng.below(Phase.all.size)])
     6..=10 => buy(id, limit, quantity)
-    else => sell(id, limit, quantity)
+    11..=15 => sell(id, limit, quantity)
+    else => :cancel(id, 1 + rng.below(3))
   }
 }
 

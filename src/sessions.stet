@@ -121,7 +121,7 @@ fn Row.action(self, tick: Tick) -> Action {
   }
 
   match kind {
-    "cancel" => :cancel(@order_id())
+    "cancel" => :cancel(@order_id(), none)
     "reference" =>
       :set_reference(@price(tick) else fail bad_line(@line, "a reference needs a price"))
     else => fail bad_line(

@@ -20,7 +20,7 @@ expect action_of("A,buy,o1,10.05,7")
 expect action_of("A, sell ,o1,,7")
   == :place(Order { id: "o1", side: :sell, limit: none, quantity: 7 })
 
-expect action_of("A,cancel,o1,,") == :cancel("o1")
+expect action_of("A,cancel,o1,,") == :cancel("o1", none)
 expect action_of("A,reference,,10,") == :set_reference(1000)
 expect action_of("A,halt,,,") == :enter(:halt, none)
 expect action_of("A,uncross,,,") == :enter(:uncross, none)
@@ -75,19 +75,23 @@ test "a session may reach each limit, and not pass it" {
 
 test "any file is read or refused, without a panic" (start: List<u8>, cells: List<Text>) {
   _ = problem_in(concat([start, header, "A,halt,,,"]))
-  _ = problem_in("{header}A,{each("buy", "uncross", "reference")},{cells.first_items(3).join(",")}")
+  _ = problem_in(
+    "{header}A,{each("buy", "cancel", "uncross", "reference")},{cells.first_items(3).join(",")}"
+  )
 }
 
 type Symbol = acme | bolt | crux
 
 type Written =
   | order(Side, u8, Price?, Quantity)
-  | cancel(u8)
+  | cancel(u8, Quantity?)
   | reference(Price)
   | move(Phase)
   | print(Print)
 
 fn cents(price: Price) -> Text { "{price / 100}.{(price % 100).zero_pad(2)}" }
+
+fn count(shares: Int?) -> Text { shares.map(number => "{number}") else "" }
 
 // Returns the last four cells of a message's line, and the action that they stand for.
 fn Written.spelled(self) -> (Text, Action) {
@@ -96,13 +100,11 @@ fn Written.spelled(self) -> (Text, Action) {
       "{side.name},\"o,{id}\",{limit.map(cents) else ""},{quantity}",
       :place(Order { id: "o,{id}", side, limit, quantity }),
     )
-    :cancel(id) => ("cancel,{id},,", :cancel("{id}"))
+    :cancel(id, quantity) => ("cancel,{id},,{count(quantity)}", :cancel("{id}", quantity))
     :reference(price) => ("reference,,{cents(price)},", :set_reference(price))
     :move(phase) => ("{phase.name},,,", :enter(phase, none))
-    :print(print) => (
-      "uncross,,{cents(print.price)},{print.volume.map(volume => "{volume}") else ""}",
-      :enter(:uncross, print),
-    )
+    :print(print) =>
+      ("uncross,,{cents(print.price)},{count(print.volume)}", :enter(:uncross, print))
   }
 }
 

@@ -28,9 +28,10 @@ pub fn Model.apply(edit self, action: Action) -> Outcome? {
       @reference = price
       outcome = :reference_set(price)
     }
-    :cancel(id) => {
+    :cancel(id, quantity) => {
       at = @orders.find_where(open => open.id == id) else return :refused(:order_not_open)
-      _ = @orders.remove(at)
+      @orders[at].left -= quantity else @orders[at].left
+      @orders.retain(open => open.left > 0)
     }
     :place(order) => {
       if @orders.any(open => open.id == order.id) { return :refused(:duplicate_order) }

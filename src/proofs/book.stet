@@ -23,7 +23,7 @@ proof fn removal_cancels(queue: Queue, rank: Rank, id: Str) {
   require queue.is_valid()
   require every entry in queue.entries() { (entry.key == rank) == (entry.value.id == id) }
   claim sorted.without_key(queue.entries(), rank).map(each => each.value)
-    == priority.canceled(queue.entries().map(each => each.value), id)
+    == priority.all_but(queue.entries().map(each => each.value), id)
 }
 
 proof fn splits_at_rank(all: [sorted.Entry<Rank, Resting>], rank: Rank) {
