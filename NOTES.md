@@ -16,6 +16,8 @@ None.
 7. Nobody sees or changes another reviewer's sessions or reports.
 8. Each symbol of a review is either waiting or reported, and the review's counts agree with its symbols'
    reports. A report is saved whole, and stays the same until its review is deleted.
+9. A cancel never takes off more shares than it names, never changes another order, and never costs an
+   order its place.
 
 ## Other rules
 - The declared transitions are those that the reviewer proposes with the upload, or else a standard set.
@@ -40,6 +42,10 @@ None.
 - A move to the state that a symbol is already in is an undeclared transition.
 - An order whose id is still open is rejected, and so is a cancel of one that isn't. Under other rules
   than the venue's, an order may have filled before the session cancels it.
+- A cancel works in any state. One for at least what's left removes the order and isn't rejected, since
+  under other rules more of it may have filled.
+- A cancel's quantity is blank or a whole number from 1 to 10^12. Any other refuses the upload. In an
+  upload that an earlier version accepted, such a cancel removes the whole order.
 - A line that can't be read, or a price that's off the tick, refuses the whole upload with its line
   number. One tick size covers every symbol in a review.
 - A line has at most 1,000 bytes. A symbol has 1 to 32 printable ASCII characters, and its case matters.

@@ -76,31 +76,30 @@ pub fn Book.add(edit self, order: Order) -> Bool {
   true
 }
 
+// Takes `quantity` shares off an order, or all that's left if that's less or there's no quantity.
 // Returns false if no open order has this id.
 pub fn Book.cancel(edit self, id: Str, quantity: Quantity?) -> Bool {
   claim result == (old self).is_open(id)
   claim is_canceled(old self, self, id, quantity)
-
-  // It never takes off more shares than it names.
-  claim if quantity is some(named) { @shares_open() >= (old self).shares_open() - named }
-
-  // It never changes another order.
   claim every side: Side {
-    priority.all_but(@orders(side), id) == priority.all_but((old self).orders(side), id)
+    priority.is_harmless((old self).orders(side), @orders(side), id, quantity)
   }
 
-  // It never costs an order its place.
-  claim if @is_open(id) {
-    every side: Side {
-      @orders(side).map(order => order.id) == (old self).orders(side).map(order => order.id)
-    }
-  }
-
+  claim @orders(:buy) == (old self).orders(:buy) or @orders(:sell) == (old self).orders(:sell)
   claim @shares_bid() <= (old self).shares_bid()
 
-  (side, rank) = @places.swap_remove(id) else return false
-  proof removal_cancels(if side == :buy { @bids } else { @asks }, rank, id)
-  _ = @queue(side).remove(rank)
+  proof priority.cancel_of_nothing(@orders(:buy), id, quantity)
+  proof priority.cancel_of_nothing(@orders(:sell), id, quantity)
+  (side, rank) = @places.get(id) else return false
+  proof cancel_edits_one_entry(if side == :buy { @bids } else { @asks }, rank, id, quantity)
+  edit order = @queue(side).get(rank) else panic("a place has its order")
+  if quantity is some(named) and named < order.interest.quantity {
+    order.interest.quantity -= named
+  } else {
+    _ = @queue(side).remove(rank)
+    _ = @places.swap_remove(id)
+  }
+
   true
 }
 
@@ -269,8 +268,6 @@ pub spec fn Book.orders(self, side: Side) -> [Resting] {
 }
 
 pub spec fn Book.shares_bid(self) -> Int { priority.shares(@orders(:buy)) }
-
-spec fn Book.shares_open(self) -> Int { @shares_bid() + priority.shares(@orders(:sell)) }
 
 pub spec fn Book.open_interest(self) -> Depth {
   claim every price: Int {

@@ -48,3 +48,11 @@ test "an id is taken for as long as its order is open" {
   expect book.add(again)
   expect book.depth() == Depth { bids: [], asks: [Interest { limit: 100, quantity: 1 }] }
 }
+
+test "a cancel takes its shares off what's left of an order, which keeps its place" {
+  var book = book_of([("a", :sell, 100, 10), ("b", :sell, 100, 10), ("c", :buy, none, 9)])
+  book.execute(3)
+  expect book.cancel("a", 4) and book.cancel("c", 5)
+  expect book.shown(:sell) == "a:3 b:10" and book.shown(:buy) == "c:1"
+  expect book.cancel("a", each(3, 4)) and book.shown(:sell) == "b:10"
+}

@@ -49,15 +49,26 @@ pub spec fn all_but(orders: [Resting], id: Str) -> [Resting] {
   orders.filter(order => order.id != id)
 }
 
-// A cancel takes `quantity` shares off its order, which stays where it is if it has more than that.
-// Otherwise, or if there's no quantity, the order goes.
+// What a cancel leaves of its order. That's nothing, unless it names fewer shares than there are.
+pub spec fn left_of(order: Resting, quantity: Quantity?) -> Resting? {
+  left = order.interest.quantity - try quantity
+  if left <= 0 { return none }
+  Resting { ..order, interest: Interest { ..order.interest, quantity: left } }
+}
+
 pub spec fn canceled(orders: [Resting], id: Str, quantity: Quantity?) -> [Resting] {
-  orders.filter_map(order => {
-    if order.id != id { return some(order) }
-    left = order.interest.quantity - try quantity
-    if left <= 0 { return none }
-    Resting { ..order, interest: Interest { ..order.interest, quantity: left } }
-  })
+  orders.filter_map(order => if order.id == id { left_of(order, quantity) } else { some(order) })
+}
+
+// Whether a cancel took off no more shares than it names, changed no other order, and left its own
+// in its place if it left it at all.
+pub spec fn is_harmless(before: [Resting], after: [Resting], id: Str, quantity: Quantity?) -> Bool {
+  shares(after) <= shares(before)
+    and (if quantity is some(named) { shares(after) >= shares(before) - named })
+    and all_but(after, id) == all_but(before, id)
+    and if has_id(after, id) {
+      after.map(order => order.id) == before.map(order => order.id)
+    }
 }
 
 // What's left once `volume` shares have been taken from the front.
@@ -122,4 +133,22 @@ pub proof fn front_decides(side: Side, orders: [Resting], price: Int) {
   } else {
     shares_at(side, orders, price) == 0
   }
+}
+
+pub proof fn cancel_of_nothing(orders: [Resting], id: Str, quantity: Quantity?) {
+  claim if not has_id(orders, id) { canceled(orders, id, quantity) == orders }
+}
+
+pub proof fn cancel_of_one(orders: [Resting], at: Int, id: Str, quantity: Quantity?) {
+  require 0 <= at < orders.size and every i, order in orders { (order.id == id) == (i == at) }
+  claim canceled(orders, id, quantity)
+    == orders[..at]
+      + (if left_of(orders[at], quantity) is some(left) { [left] } else { [] })
+      + orders[at + 1..]
+  claim is_harmless(orders, canceled(orders, id, quantity), id, quantity)
+
+  prove orders == orders[..at] + [orders[at]] + orders[at + 1..]
+
+  cancel_of_nothing(orders[..at], id, quantity)
+  cancel_of_nothing(orders[at + 1..], id, quantity)
 }

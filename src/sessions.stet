@@ -34,6 +34,13 @@ pub fn read_session(file: [u8], tick: Tick, limits: Limits = Limits {}) -> Sessi
   var session: Session = Map(), uncrosses = Map<Text, Int>(), message_count = 0
   each_row(file, row => {
     (symbol, action) = (row.symbol(), row.action(tick))
+
+    // Only a new upload is refused for this. An earlier version accepted any quantity on a cancel,
+    // and in the excerpts that it saved, one that can't be read removes the whole order.
+    if action is :cancel(_, none) and not row.cell("quantity").is_empty() {
+      fail bad_quantity(row.line)
+    }
+
     edit excerpt = session.get_or_insert_by(symbol, () => Excerpt { text: row.header })
     excerpt.text.add("\n{row.text}")
     excerpt.line_numbers.push(row.line)
@@ -121,7 +128,7 @@ fn Row.action(self, tick: Tick) -> Action {
   }
 
   match kind {
-    "cancel" => :cancel(@order_id(), none)
+    "cancel" => :cancel(@order_id(), read_quantity(@cell("quantity")))
     "reference" =>
       :set_reference(@price(tick) else fail bad_line(@line, "a reference needs a price"))
     else => fail bad_line(
@@ -148,11 +155,13 @@ fn Row.price(self, tick: Tick) -> Price? {
 }
 
 fn Row.quantity(self) -> Quantity {
-  if @cell("quantity").to_int() is some(number) and Quantity.of(number) is some(quantity) {
-    return quantity
-  }
+  read_quantity(@cell("quantity")) else fail bad_quantity(@line)
+}
 
-  fail bad_line(@line, "the quantity isn't a whole number from 1 to {auction.max_quantity}")
+fn read_quantity(text: Str) -> Quantity? { Quantity.of(try text.to_int()) }
+
+fn bad_quantity(line: Size) -> error.Error {
+  bad_line(line, "the quantity isn't a whole number from 1 to {auction.max_quantity}")
 }
 
 fn Row.print(self, tick: Tick) -> Print? {

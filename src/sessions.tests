@@ -21,6 +21,8 @@ expect action_of("A, sell ,o1,,7")
   == :place(Order { id: "o1", side: :sell, limit: none, quantity: 7 })
 
 expect action_of("A,cancel,o1,,") == :cancel("o1", none)
+expect action_of("A,cancel,o1,, ") == :cancel("o1", none)
+expect action_of("A,cancel,o1,,1000000000000") == :cancel("o1", 1_000_000_000_000)
 expect action_of("A,reference,,10,") == :set_reference(1000)
 expect action_of("A,halt,,,") == :enter(:halt, none)
 expect action_of("A,uncross,,,") == :enter(:uncross, none)
@@ -50,6 +52,8 @@ test "a line that can't be read is named" {
     "A,buy,o1,10,0",
     "A,buy,o1,10,1000000000001",
     "A,cancel,,,",
+    "A,cancel,o1,,1.5",
+    "A,cancel,o1,,99999999999999999999",
     "A,reference,,,",
     "A,uncross,,,5",
     "A,uncross,,10,-1",
@@ -63,6 +67,14 @@ expect problem_in(header + "A".repeat(1_001)) == "Line 2: it's longer than 1000 
 expect problem_in("symbol,type,order,quantity\nA,buy,o1,5").starts_with("Line 1: the header needs")
 expect problem_in("").starts_with("Line 1: the header needs")
 expect problem_in(header) == "The session has no messages."
+
+test "in an excerpt that an earlier version saved, a cancel's bad quantity is as good as none" {
+  quantity = each("0", "-5", "abc", "1000000000001")
+  saved = Excerpt { text: "{header}A,cancel,o1,,40\nA,cancel,o1,,{quantity}", line_numbers: [3, 4] }
+
+  expect saved.messages(0.01).map(message => message.action)
+    == [Action.cancel("o1", 40), Action.cancel("o1", none)]
+}
 
 test "a session may reach each limit, and not pass it" {
   file = header + "A,uncross,,,\nB,uncross,,,\nA,uncross,,,\n"

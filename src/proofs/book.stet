@@ -19,11 +19,23 @@ proof fn put_joins_the_queue(side: Side, queue: Queue, entry: sorted.Entry<Rank,
   filter_all(orders[at..], order => not priority.allows(side, order.interest.limit, limit))
 }
 
-proof fn removal_cancels(queue: Queue, rank: Rank, id: Str) {
-  require queue.is_valid()
+proof fn cancel_edits_one_entry(queue: Queue, rank: Rank, id: Str, quantity: Quantity?) {
+  require queue.is_valid() and queue.value_of(rank) is not none
   require every entry in queue.entries() { (entry.key == rank) == (entry.value.id == id) }
-  claim sorted.without_key(queue.entries(), rank).map(each => each.value)
-    == priority.all_but(queue.entries().map(each => each.value), id)
+  claim if queue.value_of(rank) is some(order) {
+    before = queue.entries().map(each => each.value)
+    after = match priority.left_of(order, quantity) {
+      some(left) => sorted.with_entry(queue.entries(), sorted.Entry { key: rank, value: left })
+      none => sorted.without_key(queue.entries(), rank)
+    }
+
+    after.map(each => each.value) == priority.canceled(before, id, quantity)
+      and priority.is_harmless(before, priority.canceled(before, id, quantity), id, quantity)
+  }
+
+  all = queue.entries()
+  splits_at_rank(all, rank)
+  priority.cancel_of_one(all.map(each => each.value), sorted.count_below(all, rank), id, quantity)
 }
 
 proof fn splits_at_rank(all: [sorted.Entry<Rank, Resting>], rank: Rank) {
