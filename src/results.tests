@@ -1,6 +1,6 @@
 import server/scenarios { TestClient, set_disk_fault }
 import ./main
-import ./scenes { finished_page, header, rows_in, session_of, sign_up, submit }
+import ./scenes { finished_page, header, rows_in, session_of, sign_up, submit, upload }
 
 // 50 match from 9.50 to 10.60, with no imbalance from 10.30 to 10.59.
 fn opening(symbol: Str, print: Str) -> Text {
@@ -113,6 +113,32 @@ test "a cancel of all that's left, or more, removes the order and isn't rejected
       + "A,buy,b2,10.00,100 A,cancel,b2,,150 A,cancel,b2,,1"
     expect outcome_of(sign_up("ann"), lines)
       == ["", "4: Only an open order can be canceled", "7: Only an open order can be canceled"]
+  })
+}
+
+const lone_bid = "A,reference,,10.00, A,buy,b1,10.00,100"
+
+test "an uncross may say that nothing traded, if nothing can match in the collar" with scenarios {
+  scenarios.run(main.main, () => {
+    ann = sign_up("ann")
+    expect outcome_of(ann, "{lone_bid} A,uncross,,,0") == ["0 at 10.01"]
+    expect outcome_of(ann, "{lone_bid} A,sell,s1,10.00,30 A,uncross,,,0")
+      == ["30 at 10.00", "5: All that can match at the price is matched"]
+    expect outcome_of(ann, "{lone_bid} A,uncross,,10.00,0")
+      == ["0 at 10.01", "4: A tie goes to the smaller imbalance"]
+
+    refused = upload(ann, header + "{lone_bid} A,uncross,,,30".replace(" ", "\n"))
+    expect refused.status() == 400 and refused.contains("Line 4: ")
+  })
+}
+
+test "if something could have traded, the rejection says how much and at what price"
+    with scenarios {
+  scenarios.run(main.main, () => {
+    (ann, session) = (sign_up("ann"), header + opening("A", ",0"))
+    expect rows_in(finished_page(ann, submit(ann, session)), "Rejections") == [
+      "A | 7 | A,uncross,,,0 | All that can match at the price is matched | At 10.30, 50 would buy and 50 would sell, so 50 match.",
+    ]
   })
 }
 
