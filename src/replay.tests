@@ -135,7 +135,7 @@ test "the largest orders add up exactly, in an uncross and in continuous trading
 fn random_action(edit rng: random.Rng) -> Action {
   (id, price, quantity) = ("{rng.below(30)}", 16 + rng.below(9), 1 + rng.below(4))
   limit: Price? = if rng.below(8) == 0 { none } else { price }
-  match rng.below(18) {
+  match rng.below(19) {
     0 => :set_reference(price)
     1 => :cancel(id, none)
     2 => :enter(:uncross, Print {
@@ -145,6 +145,7 @@ fn random_action(edit rng: random.Rng) -> Action {
     3..=5 => go(Phase.all[rng.below(Phase.all.size)])
     6..=10 => buy(id, limit, quantity)
     11..=15 => sell(id, limit, quantity)
+    16 => :enter(:uncross, Print { price: none, volume: 0 })
     else => :cancel(id, 1 + rng.below(3))
   }
 }

@@ -166,7 +166,7 @@ fn bad_quantity(line: Size) -> error.Error {
 
 fn Row.print(self, tick: Tick) -> Print? {
   (price, text) = (@price(tick), @cell("quantity"))
-  if text.is_empty() { return Print { price: try price } }
+  if text.is_empty() { return Print { price: some(try price) } }
   if price is some(printed)
       and text.to_int() is some(number)
       and Shares.of(number) is some(volume) {

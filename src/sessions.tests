@@ -116,7 +116,7 @@ fn Written.spelled(self) -> (Text, Action) {
     :reference(price) => ("reference,,{cents(price)},", :set_reference(price))
     :move(phase) => ("{phase.name},,,", :enter(phase, none))
     :print(print) =>
-      ("uncross,,{cents(print.price)},{count(print.volume)}", :enter(:uncross, print))
+      ("uncross,,{print.price.map(cents) else ""},{count(print.volume)}", :enter(:uncross, print))
   }
 }
 

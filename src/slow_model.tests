@@ -95,7 +95,7 @@ fn Model.uncross(edit self, reference: Price, print: Print?) -> Verdict {
 
   var misprint: Misprint? = none
   if print is some(printed) and @fault_in(printed, reference, best) is some(fault) {
-    misprint = Misprint { fault, at: @cross_at(printed.price) }
+    misprint = Misprint { fault, at: @cross_at(printed.price else price) }
   }
 
   chosen = @cross_at(price)
@@ -104,7 +104,8 @@ fn Model.uncross(edit self, reference: Price, print: Print?) -> Verdict {
 }
 
 fn Model.fault_in(self, print: Print, reference: Price, best: Score) -> Fault? {
-  score = @score(reference, print.price) else return :outside_collar
+  price = print.price else return if best.lost_volume < 0 { :underfilled } else { none }
+  score = @score(reference, price) else return :outside_collar
   if score.lost_volume != best.lost_volume { return :less_volume }
   if score.imbalance != best.imbalance { return :larger_imbalance }
   if score.distance != best.distance { return :farther_from_reference }

@@ -1,8 +1,9 @@
 // Checks the uncross that a session recorded against the one that the rules choose.
 import ./auction { Collar, Cross, Depth, Price, Shares }
 
-// What the venue printed for an uncross. A session needn't give the volume.
-pub data Print { price: Price, volume: Shares? = none }
+// What the venue printed for an uncross. A session needn't give the volume. A print with no price
+// says that nothing traded.
+pub data Print { price: Price?, volume: Shares? = none } where price is not none or volume == 0
 
 // The ways that a print can break the rules, in the order that they're checked.
 pub type Fault =
@@ -13,26 +14,34 @@ pub type Fault =
   | overfilled
   | underfilled
 
-// `at` is the book at the printed price.
+// `at` is the book at the printed price, or at the chosen one if the print has none.
 pub data Misprint { fault: Fault, at: Cross }
 
 pub data Verdict { collar: Collar, chosen: Cross, misprint: Misprint? }
 
 spec fn is_lawful(depth: Depth, collar: Collar, print: Print) -> Bool {
-  auction.is_best(depth, collar, print.price)
-    and if print.volume is some(volume) { volume == auction.volume_at(depth, print.price) }
+  price = print.price else return nothing_matches(depth, collar)
+  auction.is_best(depth, collar, price)
+    and if print.volume is some(volume) { volume == auction.volume_at(depth, price) }
+}
+
+spec fn nothing_matches(depth: Depth, collar: Collar) -> Bool {
+  every price: Int {
+    if auction.is_inside(collar, price) { auction.volume_at(depth, price) == 0 }
+  }
 }
 
 // Whether `print` really has this fault, where `best` is a price that the rules allow.
 spec fn has_fault(depth: Depth, collar: Collar, print: Print, best: Int, fault: Fault) -> Bool {
-  volume = auction.volume_at(depth, print.price)
+  price = print.price else return fault == :underfilled and auction.volume_at(depth, best) > 0
+  volume = auction.volume_at(depth, price)
   match fault {
-    :outside_collar => not auction.is_inside(collar, print.price)
+    :outside_collar => not auction.is_inside(collar, price)
     :less_volume => volume < auction.volume_at(depth, best)
     :larger_imbalance => volume == auction.volume_at(depth, best)
-      and auction.imbalance_at(depth, print.price) > auction.imbalance_at(depth, best)
-    :farther_from_reference => auction.is_no_worse(depth, print.price, best)
-      and auction.distance(collar, print.price) > auction.distance(collar, best)
+      and auction.imbalance_at(depth, price) > auction.imbalance_at(depth, best)
+    :farther_from_reference => auction.is_no_worse(depth, price, best)
+      and auction.distance(collar, price) > auction.distance(collar, best)
     :overfilled => print.volume is some(printed) and printed > volume
     :underfilled => print.volume is some(printed) and printed < volume
   }
@@ -51,12 +60,12 @@ spec fn place_in_order(fault: Fault) -> Int {
 }
 
 // A print is rejected exactly when it breaks a rule, and for the first one that it breaks. The
-// figures that explain the rejection are the book's, at the printed price.
+// figures that explain the rejection are the book's, at the printed price or else at `best`.
 spec fn is_judged(depth: Depth, collar: Collar, print: Print, best: Int, found: Misprint?) -> Bool {
   misprint = found else return is_lawful(depth, collar, print)
   not is_lawful(depth, collar, print)
     and has_fault(depth, collar, print, best, misprint.fault)
-    and misprint.at.price == print.price
+    and misprint.at.price == (print.price else best)
     and auction.is_true_of(depth, misprint.at)
     and every other: Fault {
       if place_in_order(other) < place_in_order(misprint.fault) {
@@ -81,13 +90,18 @@ pub fn judge(depth: Depth, collar: Collar, print: Print?) -> Verdict {
 
   // Nobody is told that they traded more than was bid, or more than was offered.
   claim if print is some(printed) and printed.volume is some(volume) and result.misprint is none {
-    volume <= auction.demand_at(depth, printed.price)
-      and volume <= auction.supply_at(depth, printed.price)
+    price = printed.price else result.chosen.price
+    volume <= auction.demand_at(depth, price) and volume <= auction.supply_at(depth, price)
+  }
+
+  // "Nothing traded" is accepted exactly when no price in the collar matches any shares.
+  claim if print is some(printed) and printed.price is none {
+    (result.misprint is none) == nothing_matches(depth, collar)
   }
 
   chosen = depth.uncross(collar)
   printed = print else return Verdict { collar, chosen, misprint: none }
-  at = depth.cross_at(printed.price)
+  at = depth.cross_at(printed.price else return Verdict { collar, chosen, misprint: none })
   fault = first_fault(collar, chosen, at, printed.volume)
   Verdict { collar, chosen, misprint: fault.map(found => Misprint { fault: found, at }) }
 }
