@@ -18,6 +18,7 @@ None.
    reports. A report is saved whole, and stays the same until its review is deleted.
 9. A cancel never takes off more shares than it names, never changes another order, and never costs an
    order its place.
+10. "Nothing traded" is accepted exactly when no price in the collar matches any shares.
 
 ## Other rules
 - The declared transitions are those that the reviewer proposes with the upload, or else a standard set.
@@ -39,6 +40,8 @@ None.
 - After a misprinted uncross, the symbol uncrosses at the price that the rules choose, and the replay goes
   on from there.
 - A printed quantity has to be all that matches at the price, and no less.
+- A wrong "nothing traded" is rejected as a print of 0 at the chosen price would be. Like any uncross, it
+  needs a declared transition and a reference price. Any other quantity with no price refuses the upload.
 - A move to the state that a symbol is already in is an undeclared transition.
 - An order whose id is still open is rejected, and so is a cancel of one that isn't. Under other rules
   than the venue's, an order may have filled before the session cancels it.

@@ -167,11 +167,14 @@ fn bad_quantity(line: Size) -> error.Error {
 fn Row.print(self, tick: Tick) -> Print? {
   (price, text) = (@price(tick), @cell("quantity"))
   if text.is_empty() { return Print { price: some(try price) } }
-  if price is some(printed)
-      and text.to_int() is some(number)
-      and Shares.of(number) is some(volume) {
-    return Print { price: printed, volume }
+  if text.to_int() is some(number)
+      and Shares.of(number) is some(volume)
+      and (price is not none or volume == 0) {
+    return Print { price, volume }
   }
 
-  fail bad_line(@line, "an uncross's quantity needs a price, and is a whole number from 0 up")
+  fail bad_line(
+    @line,
+    "an uncross's quantity is a whole number from 0 up, and needs a price unless it's 0",
+  )
 }

@@ -28,6 +28,7 @@ expect action_of("A,halt,,,") == :enter(:halt, none)
 expect action_of("A,uncross,,,") == :enter(:uncross, none)
 expect action_of("A,uncross,,10,") == :enter(:uncross, Print { price: 1000 })
 expect action_of("A,uncross,,10,0") == :enter(:uncross, Print { price: 1000, volume: 0 })
+expect action_of("A,uncross,,,0") == :enter(:uncross, Print { price: none, volume: 0 })
 expect problem_in("{header}A,uncross,,10,250000000000000000") == ""
 
 test "messages go to their symbols with their lines and their text, whatever the columns' order" {
@@ -56,6 +57,8 @@ test "a line that can't be read is named" {
     "A,cancel,o1,,99999999999999999999",
     "A,reference,,,",
     "A,uncross,,,5",
+    "A,uncross,,,-1",
+    "A,uncross,,x,0",
     "A,uncross,,10,-1",
   )
 

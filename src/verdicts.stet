@@ -101,7 +101,9 @@ pub fn judge(depth: Depth, collar: Collar, print: Print?) -> Verdict {
 
   chosen = depth.uncross(collar)
   printed = print else return Verdict { collar, chosen, misprint: none }
-  at = depth.cross_at(printed.price else return Verdict { collar, chosen, misprint: none })
+
+  // To say that nothing traded is to print 0 at whichever price the rules choose.
+  at = depth.cross_at(printed.price else chosen.price)
   fault = first_fault(collar, chosen, at, printed.volume)
   Verdict { collar, chosen, misprint: fault.map(found => Misprint { fault: found, at }) }
 }

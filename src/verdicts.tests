@@ -23,6 +23,14 @@ expect fault_of(Print { price: 100 }) == :larger_imbalance
 expect fault_of(Print { price: 104 }) == :farther_from_reference
 expect fault_of(Print { price: 103, volume: 51 }) == :overfilled
 expect fault_of(Print { price: 103, volume: 49 }) == :underfilled
+expect fault_of(Print { price: none, volume: 0 }) == :underfilled
+
+test "nothing traded is right for an empty book, or one that crosses only outside the collar" {
+  (bid, ask) = (Interest { limit: 120, quantity: 5 }, Interest { limit: 111, quantity: 5 })
+  depth = each(Depth { bids: [], asks: [] }, Depth { bids: [bid], asks: [ask] })
+  verdict = judge(depth, Collar { reference: 100, width: 1_000 }, Print { price: none, volume: 0 })
+  expect verdict.misprint is none
+}
 
 test "a print that breaks several rules is rejected for the first" {
   expect fault_of(Print { price: 89, volume: 51 }) == :outside_collar
