@@ -35,16 +35,24 @@ class Reviewer:
         assert reply.status == 200, (path, reply.status)
         return page
 
-    def upload(self, session, status=303, **fields):
-        parts = [('session"; filename="day.csv', session), *fields.items()]
+    def send_form(self, status, session, name="day.csv", **fields):
+        parts = [(f'session"; filename="{name}', session), *fields.items()]
         body = "".join(
-            f'--edge\r\ncontent-disposition: form-data; name="{name}"\r\n\r\n{value}\r\n'
-            for name, value in parts
+            f'--edge\r\ncontent-disposition: form-data; name="{field}"\r\n\r\n{value}\r\n'
+            for field, value in parts
         )
         headers = {**self.cookie, "content-type": "multipart/form-data; boundary=edge"}
         reply, page = call("POST", "/reviews", body + "--edge--\r\n", headers)
         assert reply.status == status, (reply.status, page[-300:])
-        return reply.getheader("location")
+        return reply, page
+
+    def upload(self, session, **form):
+        """Returns the path of the review."""
+        return self.send_form(303, session, **form)[0].getheader("location")
+
+    def refusal(self, status, session, **form):
+        """Returns the page that refuses an upload."""
+        return self.send_form(status, session, **form)[1]
 
     def is_finished(self, review):
         return ">waiting<" not in self.get(review)
@@ -122,7 +130,7 @@ def try_largest_sessions(ann):
         assert ann.get(review + "/session") == session
         ann.delete(review)
 
-    ann.upload(session + "\n", status=413)
+    ann.refusal(413, session + "\n")
 
 
 def main():
