@@ -4,6 +4,7 @@
 import cores
 import settings
 import system
+import server/attachments
 import server/auth
 import server/config
 import server/http
@@ -17,7 +18,7 @@ import ./layout
 import ./privacy
 import ./results
 import ./reviews
-import ./state { database }
+import ./state { database, max_stored_gib }
 import ./timelines
 import ./uploads
 import ./workers
@@ -49,8 +50,10 @@ fn sign_in(request: http.SignInRequest) -> auth.SignIn<Text> {
   members.identify_caller(request, database.members())
 }
 
+fn main() { serve(bytes_per_reviewer: max_stored_gib << 30) }
+
 // HOSTS lists the names that the server answers to, and DATA is the folder for its data.
-fn main() {
+fn serve(bytes_per_reviewer: Size) {
   system.private_file_modes()  // so that this machine's other users can't read what it saves
   host = settings.host("HOST") else "127.0.0.1"
   port = settings.port("PORT") else 8080
@@ -62,7 +65,11 @@ fn main() {
 
   // Check the settings first, since opening the data may upgrade it, and that can't be undone.
   http_config.validate(host)
-  options = saved_state.Options { members: members.Options { token_transport: :cookie } }
+  options = saved_state.Options {
+    members: members.Options { token_transport: :cookie },
+    files: attachments.Options { max_bytes_per_owner: bytes_per_reviewer },
+  }
+
   with saved_state.Store = saved_state_disk.open(database, options),
       workers.Replays = workers.new_queue() {
     // Up to four cores serve requests. They share what's provided above, and each has its own

@@ -8,7 +8,9 @@ import ./sessions { Excerpt, Session }
 import ./reports { Summary }
 import ./ticks { Tick }
 
+// What one reviewer can keep.
 pub const max_reviews = 100
+pub const max_stored_gib = 1
 
 // One uploaded session, and the rules to replay it under. `name` is its file's name.
 pub data Review {
