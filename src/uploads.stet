@@ -15,7 +15,7 @@ import ./auction { BasisPoints }
 import ./phases { Transitions }
 import ./replay { Rules }
 import ./sessions { Session, max_file_bytes }
-import ./state { Review, State, database }
+import ./state { Review, State, database, max_stored_gib }
 import ./ticks { Tick }
 import ./workers
 
@@ -76,7 +76,11 @@ fn upload(caller: SignedIn<Text>, request: Request, form: multipart.Form) -> Res
 
       add_review(edit state, edit tx, review, session)
     },
-  )
+  ) catch error.Error { code: "over_quota", .. } {
+    fail error.forbidden(
+      "A reviewer can keep {max_stored_gib} GiB of files, so delete a review to make room."
+    )
+  }
 
   http.redirect("/reviews/{id}")
 }

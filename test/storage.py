@@ -19,7 +19,7 @@ try:
     reviews = [ann.upload(session, name=f"{i}.csv") for i in range(54)]
 
     page = ann.refusal(403, session, name="54.csv")
-    assert "A reviewer can keep 1 GiB of files. Delete a review to make room." in page, page[-300:]
+    assert "A reviewer can keep 1 GiB of files, so delete a review to make room." in page, page[-300:]
     assert "54.csv" not in ann.get("/reviews")
 
     ann.delete(reviews[0])
