@@ -206,6 +206,23 @@ test "whatever is sent with a session is either used or refused" with scenarios 
   })
 }
 
+// One reviewer sends every combination, so each upload has others that differ in just one part.
+test "uploads that differ in any way each get a review of just what was sent" with scenarios {
+  with_server(() => {
+    ann = sign_up("ann")
+    for i in 0..32 {
+      (collar, tick) = (["50", "500"][i % 2], ["0.01", "0.0101"][i / 2 % 2])
+      moves = ["pre_open>halt", "pre_open>halt halt>uncross"][i / 4 % 2]
+      (symbol, name) = (["ACME", "BOLT"][i / 8 % 2], ["monday.csv", "friday.csv"][i / 16])
+      fields = [("collar", collar), ("tick", tick), ("transitions", moves)]
+      page = finished_page(ann, submit(ann, "{header}{symbol},halt,,,", fields, name))
+      expect page.contains("The collar is {collar} basis points, and the tick is {tick}.")
+      expect page.contains("<code>{moves.replace(">", "&gt;")}</code>")
+      expect page.contains("<h1>{name}</h1>") and page.contains(">{symbol}</a>")
+    }
+  })
+}
+
 test "every symbol is replayed in the background" with scenarios {
   with_server(() => {
     ann = sign_up("ann")

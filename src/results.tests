@@ -142,6 +142,18 @@ test "if something could have traded, the rejection says how much and at what pr
   })
 }
 
+test "a file that's sent again with another tick is replayed under that tick" with scenarios {
+  scenarios.run(main.main, () => {
+    ann = sign_up("ann")
+    lines = "A,reference,,10.00, A,buy,b1,11.00,100 A,sell,s1,10.10,100 A,buy,b2,10.10,50 "
+      + "A,uncross,,10.15,100"
+    expect outcome_of(ann, lines, [("tick", "0.05")]) == ["100 at 10.15"]
+    expect outcome_of(ann, lines, [("tick", "0.01")])
+      == ["100 at 10.11", "6: A further tie goes to the price nearest the reference"]
+    expect ann.get("/reviews").body.count("monday.csv") == 2
+  })
+}
+
 test "following the links lists every rejection once, however many there are" with scenarios {
   scenarios.run(main.main, () => {
     ann = sign_up("ann")
