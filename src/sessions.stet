@@ -11,8 +11,11 @@ import ./verdicts { Print }
 pub const max_file_bytes = 20_000_000
 const max_line_bytes = 1_000
 
+// A replay takes no more than this, so a symbol that had more would never be reported.
+pub type MessageCount = Int where 0 <= it <= auction.max_messages
+
 pub data Limits {
-  messages: Size = auction.max_messages,
+  messages: MessageCount = auction.max_messages,
   symbols: Size = 5_000,
 
   // Each uncross reads the whole book, so this bounds how long one symbol can keep a worker.
@@ -31,8 +34,15 @@ const columns: List<Text> = ["symbol", "type", "order", "price", "quantity"]
 // Checks every message, and splits the file by symbol. Fails with a 400 that names the first line
 // that can't be read.
 pub fn read_session(file: [u8], tick: Tick, limits: Limits = Limits {}) -> Session {
+  claim if succeeds {
+    every _, excerpt in result { excerpt.line_numbers.size <= auction.max_messages }
+  }
+
   var session: Session = Map(), uncrosses = Map<Text, Int>(), message_count = 0
   each_row(file, row => {
+    invariant 0 <= message_count <= limits.messages
+    invariant every _, kept in session { kept.line_numbers.size <= message_count }
+
     (symbol, action) = (row.symbol(), row.action(tick))
 
     // Only a new upload is refused for this. An earlier version accepted any quantity on a cancel,
@@ -66,8 +76,12 @@ pub fn read_session(file: [u8], tick: Tick, limits: Limits = Limits {}) -> Sessi
 
 // This doesn't fail for an excerpt that `read_session` made with the same tick.
 pub fn Excerpt.messages(self, tick: Tick) -> List<Message> {
+  claim if succeeds { result.size <= @line_numbers.size }
+
   var messages = List<Message>()
   each_row(@text, row => {
+    invariant messages.size <= @line_numbers.size
+
     messages.push(Message {
       line: @line_numbers[messages.size],
       text: row.text,

@@ -88,6 +88,15 @@ test "a session may reach each limit, and not pass it" {
   expect problem_in(file, Limits { uncrosses_per_symbol: 1 }).starts_with("Line 4: a symbol can")
 }
 
+test "an upload is held to the limits that README.md gives" {
+  expect problem_in(header + "A,continuous,,,\n".repeat(500_001))
+    == "Line 500002: a session can have at most 500000 messages."
+  expect problem_in(header + List.filled_by(5_001, i => "S{i},halt,,,\n").join(""))
+    == "Line 5002: a session can have at most 5000 symbols."
+  expect problem_in(header + "A,uncross,,,\n".repeat(101))
+    == "Line 102: a symbol can have at most 100 uncrosses."
+}
+
 test "any file is read or refused, without a panic" (start: List<u8>, cells: List<Text>) {
   _ = problem_in(concat([start, header, "A,halt,,,"]))
   _ = problem_in(

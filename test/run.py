@@ -131,6 +131,8 @@ def try_largest_sessions(ann):
         ann.delete(review)
 
     ann.refusal(413, session + "\n")
+    page = ann.refusal(400, HEADER + "A,continuous,,,\n" * (MAX_MESSAGES + 1))
+    assert "Line 500002: a session can have at most 500000 messages." in page, page[-300:]
 
 
 def main():
