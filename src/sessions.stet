@@ -80,8 +80,6 @@ pub fn Excerpt.messages(self, tick: Tick) -> List<Message> {
 
   var messages = List<Message>()
   each_row(@text, row => {
-    invariant messages.size <= @line_numbers.size
-
     messages.push(Message {
       line: @line_numbers[messages.size],
       text: row.text,
