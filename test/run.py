@@ -106,6 +106,14 @@ def most_shares():
     return ["A,reference,,10,"] + orders + ["A,uncross,,,"]
 
 
+def most_cancels():
+    """Every bid in a deep book is cut to one share, and then nothing is said to have traded."""
+    count = (MAX_MESSAGES - 4) // 2
+    bids = [f"A,buy,{i},10,100" for i in range(count)]
+    cancels = [f"A,cancel,{i},,99" for i in range(count)]
+    return ["A,reference,,10,", f"A,sell,s,10,{10**12}"] + bids + cancels + ["A,halt,,,", "A,uncross,,,0"]
+
+
 def most_symbols():
     day = ["reference,,10,"] + ["uncross,,11,", "halt,,,"] * 49 + ["uncross,,11,"]
     return [f"S{symbol},{message}" for symbol in range(5_000) for message in day]
@@ -117,6 +125,7 @@ def try_largest_sessions(ann):
         (deepest_book, {"collar": 10_000, "tick": "0.0001"}, "with 0 rejections", "A&page=1"),
         (most_rejections, {}, "with 500,000 rejections", "A&page=1000"),
         (most_shares, {}, "1 of 1 symbol replayed", "A&page=1"),
+        (most_cancels, {}, "At 10.00, 249998 would buy", "A&page=1"),
         (most_symbols, {}, "with 250,000 rejections", "S4999&page=1"),
     ]:
         session = full_size(make())
