@@ -1,7 +1,9 @@
 # Notes
 
 ## Open questions
-None.
+- Should the export guard a spreadsheet against a symbol such as `=1+1`, by putting a `'` before it? For
+  now a symbol is written exactly, as it is in the reviewer's own session file, so that rows can be
+  matched with that file.
 
 ## What must always hold
 1. A symbol only moves along the declared transitions.
@@ -19,6 +21,12 @@ None.
 9. A cancel never takes off more shares than it names, never changes another order, and never costs an
    order its place.
 10. "Nothing traded" is accepted exactly when no price in the collar matches any shares.
+11. A comparison lists a line exactly when the two reports differ on it, and its totals are theirs.
+    Swapping the reviews lists the same lines, with the sides swapped.
+12. A rerun gives the report that an upload under those rules would. Neither it nor a comparison changes
+    a saved report or reveals another reviewer's.
+13. Comparing or exporting the largest sessions works, even if nearly every line differs, and doesn't hold
+    up a small upload.
 
 ## Other rules
 - The declared transitions are those that the reviewer proposes with the upload, or else a standard set.
@@ -63,6 +71,19 @@ None.
 - A reviewer's own reviews take turns, so a new one waits for about two symbols of each that's running.
   With hundreds of reviews running on the server, that can be 20 symbols of each. So a small upload may
   wait behind its own reviewer's slow ones.
-- If an unfinished results page is refused its event stream, it reads itself again every half second. It
-  does the same while its reads fail, or something other than the server answers them.
+- If an unfinished results page or comparison is refused its event stream, it reads itself again every
+  half second. It does the same while its reads fail, or something other than the server answers them.
 - `DELETE /me` removes a reviewer, with all of their reviews.
+- A rerun has an upload's refusals and limits. It keeps its own copy of the file, which counts toward the
+  1 GiB. A field that's blank, unknown, sent twice or sent as a file is refused.
+- Two reviews can be compared if their files have the same bytes, whatever their names. Different files
+  get a 400, but a review that's missing or someone else's gets a 404 first.
+- A line differs when the shares uncrossed there, the price or the rule that it broke does. An uncross of
+  0 has shares but no price, and prices are compared as amounts. How a rule was broken isn't compared.
+- Continuous trading belongs to no line, so its totals can differ where no line does.
+- A move is in basis points of the price before, rounded to a whole number with halves away from zero.
+- A comparison counts only the symbols that have finished on both sides, in its totals too. It lists the
+  rules that either side broke, and the order of the transitions isn't a change.
+- The symbol whose shares uncrossed changed most, up or down, comes first, and ties go by symbol.
+- The export is a 409 until both reviews have finished, and breaks off if one is deleted while it's being
+  downloaded. Its rows are by symbol in byte order and then by line, and end in LF.
