@@ -15,9 +15,13 @@ pub fn read_price(text: Str, tick: Tick) -> Price? {
   Price.of(amount.units / tick.units)
 }
 
-// Writes a price with as many places as the tick has.
-pub fn price_text(price: Price, tick: Tick) -> Text {
-  var text = Amount.units(price * tick.units).text(), step = tick.units
+pub fn amount_of(price: Price, tick: Tick) -> Amount { Amount.units(price * tick.units) }
+
+pub fn price_text(price: Price, tick: Tick) -> Text { amount_text(amount_of(price, tick), tick) }
+
+// Writes a multiple of the tick with as many places as the tick has.
+pub fn amount_text(amount: Amount, tick: Tick) -> Text {
+  var text = amount.text(), step = tick.units
   while step % 10 == 0 and text.has('.') {
     text = text.trim_suffix("0").trim_suffix(".")
     step /= 10

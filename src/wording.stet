@@ -27,14 +27,23 @@ pub fn rejection_in(event: Event, tick: Tick) -> Rejection? {
   }
 }
 
-table refusal_rule(refusal: Refusal) -> Str {
+// The rule of `rejection_in`, without the cost of wording how it was broken.
+pub fn rule_broken_by(event: Event) -> Literal? {
+  match event.outcome {
+    :reference_set(_) | :moved => none
+    :refused(refusal) => refusal_rule(refusal)
+    :uncrossed(verdict) => fault_rule((try verdict.misprint).fault)
+  }
+}
+
+table refusal_rule(refusal: Refusal) -> Literal {
   :undeclared(_)   => "Only declared transitions are allowed"
   :no_reference    => "An uncross needs a reference price"
   :duplicate_order => "Open orders have different ids"
   :order_not_open  => "Only an open order can be canceled"
 }
 
-table fault_rule(fault: Fault) -> Str {
+table fault_rule(fault: Fault) -> Literal {
   :outside_collar         => "The price is inside the collar"
   :less_volume            => "The price matches the most volume"
   :larger_imbalance       => "A tie goes to the smaller imbalance"
