@@ -132,7 +132,7 @@ test "the largest orders add up exactly, in an uncross and in continuous trading
 }
 
 // Prices and ids are few, so that ties, repeats and correct prints are common.
-fn random_action(edit rng: random.Rng) -> Action {
+pub fn random_action(edit rng: random.Rng) -> Action {
   (id, price, quantity) = ("{rng.below(30)}", 16 + rng.below(9), 1 + rng.below(4))
   limit: Price? = if rng.below(8) == 0 { none } else { price }
   match rng.below(19) {
@@ -182,7 +182,7 @@ test "a replay agrees with the slow model, under the standard transitions and a 
 }
 
 // Any set that a reviewer may propose can come out of this.
-fn random_transitions(edit rng: random.Rng) -> Transitions {
+pub fn random_transitions(edit rng: random.Rng) -> Transitions {
   tenths = 1 + rng.below(9)
   loop {
     var moves = List<Move>()
