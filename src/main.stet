@@ -14,6 +14,7 @@ import server/saved_state
 import server/saved_state_disk
 import ./access
 import ./accounts
+import ./comparison_pages
 import ./layout
 import ./privacy
 import ./results
@@ -38,6 +39,7 @@ claim never uses private_rows.read_as except [
 
 fn add_routes(edit router: http.Router<Text>) {
   accounts.add_routes(edit router)
+  comparison_pages.add_routes(edit router)
   results.add_routes(edit router)
   reviews.add_routes(edit router)
   timelines.add_routes(edit router)

@@ -64,10 +64,14 @@ pub const standard_transitions = """
 
 pub fn Transitions.allows(self, from: Phase, to: Phase) -> Bool { @moves.has(Move { from, to }) }
 
-// Returns the list in the form that `parse` reads.
-pub fn Transitions.text(self) -> Text {
-  @moves.map(move => "{move.from.name}>{move.to.name}").join(" ")
+pub fn Transitions.missing_from(self, other: Transitions) -> List<Move> {
+  @moves.filter(move => not other.moves.has(move))
 }
+
+pub fn Move.text(self) -> Text { "{@from.name}>{@to.name}" }
+
+// Returns the list in the form that `parse` reads.
+pub fn Transitions.text(self) -> Text { @moves.map(move => move.text()).join(" ") }
 
 // Whether each state in `path` is the one before it, or follows it by a declared transition.
 pub spec fn follows(transitions: Transitions, path: [Phase]) -> Bool {

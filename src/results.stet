@@ -4,6 +4,7 @@ import server/http { Anyone, Request, Response, SignedIn }
 import server/updates
 import server/verbs { Verbs }
 import ./access { Viewer }
+import ./comparison_pages
 import ./layout
 import ./replay { Event }
 import ./reports { Summary }
@@ -34,6 +35,7 @@ fn show_results(caller: SignedIn<Text>, request: Request, id: Str, start: Start)
     review = viewer.review(state, id)
     var content: Html = """
       {overview(id, review)}
+      {comparison_links(id, review, viewer.reviews(state))}
       <h2>Symbols</h2>
       {symbol_table(id, viewer.summaries(state, id), review.tick)}
       <h2 id="rejections">Rejections</h2>
@@ -86,6 +88,20 @@ fn overview(id: Str, review: Review) -> Html {
       <button>Delete this review</button>
     </form>
     """
+}
+
+fn comparison_links(id: Str, review: Review, all: [(Text, Review)]) -> Html {
+  var items = List<Html>()
+  for (other_id, other) in all.sorted_by(((_, other)) => other.uploaded_at) {
+    if other_id == id or not other.has_same_file(review) { continue }
+    items.push("""
+      <li><a href="/reviews/{id}/compare/{other_id}">Compare with {other.name}</a>.
+        {comparison_pages.rule_changes(review, other)}</li>
+      """)
+  }
+
+  if items.is_empty() { return "" }
+  "<h2>Other reviews of this file</h2><ul>{items}</ul>"
 }
 
 fn symbol_table(id: Str, summaries: [(Text, Summary?)], tick: Tick) -> Html {

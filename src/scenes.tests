@@ -69,3 +69,43 @@ fn visible_text(html: Str) -> Text {
   text = html.split('<').map(part => copy (part.cut('>').1 else "")).join("")
   text.trim().replace("&#39;", "'").replace("&lt;", "<").replace("&gt;", ">").replace("&amp;", "&")
 }
+
+// ## Comparing reviews
+
+// A collar of 200 basis points changes the uncrosses of A and C, and not that of B.
+pub const three_auctions = header + """
+  A,reference,,10.00,
+  A,buy,b1,10.40,100
+  A,sell,s1,10.10,60
+  A,sell,s2,10.30,40
+  A,uncross,,10.30,100
+  B,reference,,20.00,
+  B,buy,b1,20.00,50
+  B,sell,s1,20.00,50
+  B,uncross,,20.00,50
+  C,reference,,10.00,
+  C,buy,b1,10.40,300
+  C,sell,s1,10.40,300
+  C,uncross,,10.40,300
+  C,continuous,,,
+  """
+
+// Returns the path of the comparison, given those of the reviews.
+pub fn comparison_of(before: Str, after: Str) -> Text {
+  "{before}/compare/{after.trim_prefix("/reviews/")}"
+}
+
+// Returns the paths of the reviews, given that of their comparison.
+pub fn reviews_in(comparison: Str) -> (Text, Text) {
+  (before, after) = comparison.cut_text("/compare/")
+  (before, "/reviews/{after else panic("it's a comparison's path")}")
+}
+
+// Waits until both reviews have finished, and returns the page that compares them.
+pub fn finished_comparison(client: TestClient, comparison: Str) -> Text {
+  (before, after) = reviews_in(comparison)
+  for review in [before, after] { _ = finished_page(client, review) }
+  reply = client.get(comparison)
+  expect reply.status() == 200
+  reply.body
+}

@@ -1,0 +1,125 @@
+// The pages that compare two reviews of the same file.
+import markup
+import server/http { Request, Response, SignedIn }
+import server/verbs { Verbs }
+import ./access
+import ./comparisons { Changed, Comparison, Pair, Side, Totals }
+import ./layout
+import ./state { Review, database }
+import ./ticks
+
+pub fn add_routes(edit router: http.Router<Text>) {
+  // This reads every event of both reviews. With a time limit, it can do so on a busy server too.
+  router.with(http.Options { time_limit: 5m }, group => {
+    group.read("GET /reviews/:before/compare/:after", show_comparison)
+  })
+}
+
+fn show_comparison(caller: SignedIn<Text>, request: Request, before: Str, after: Str) -> Response {
+  content: Html = database.read(request, state => {
+    viewer = access.viewer_for(caller)
+    pair = Pair.open(state, viewer, before, after)
+    comparison = pair.compare(state, viewer)
+    """
+      {overview(pair, comparison)}
+      <h2>Rules</h2>
+      {rules_table(pair.before, pair.after)}
+      <h2>Totals</h2>
+      {totals_table(comparison.before, comparison.after)}
+      {changed_table(comparison.changed)}
+      """
+  })
+
+  layout.respond("Comparison", content)
+}
+
+fn overview(pair: Pair, comparison: Comparison) -> Html {
+  (compared, all) = (comparison.symbol_count, pair.before.review.symbol_count)
+  (lines, symbols) =
+    (comparison.changed.sum(changed => changed.line_count), comparison.changed.size)
+  verdict: Text = if lines > 0 {
+    "{lines.with_noun("line differs", "lines differ")}, in {symbols.with_noun("symbol", "symbols")}."
+  } else if compared < all {
+    "Nothing differs so far."
+  } else {
+    "Nothing differs on any line."
+  }
+
+  """
+    <p role="status"><progress value="{compared}" max="{all}"></progress>
+      {compared.with_commas()} of {all.with_noun("symbol", "symbols")} finished on both sides. {verdict}</p>
+    """
+}
+
+fn rules_table(before: Side, after: Side) -> Html {
+  (was, now) = (before.review, after.review)
+  """
+    <table><tr><th><th>Before<th>After</tr>
+    <tr><td>Review<td><a href="/reviews/{before.id}">{was.name}</a><td><a href="/reviews/{after.id}">{now.name}</a></tr>
+    <tr><td>Collar<td>{was.rules.collar} bp<td>{now.rules.collar} bp</tr>
+    <tr><td>Tick<td>{ticks.price_text(1, was.tick)}<td>{ticks.price_text(1, now.tick)}</tr>
+    <tr><td>Transitions<td><code>{was.rules.transitions.text()}</code><td><code>{now.rules.transitions.text()}</code></tr>
+    </table>
+    <p>{rule_changes(was, now)}</p>
+    """
+}
+
+// Says what changed from one review's rules to another's.
+pub fn rule_changes(before: Review, after: Review) -> Text {
+  var changes = List<Text>()
+  if before.rules.collar != after.rules.collar {
+    changes.push("The collar goes from {before.rules.collar} to {after.rules.collar} bp.")
+  }
+
+  if before.tick != after.tick {
+    (was, now) = (ticks.price_text(1, before.tick), ticks.price_text(1, after.tick))
+    changes.push("The tick goes from {was} to {now}.")
+  }
+
+  removed = before.rules.transitions.missing_from(after.rules.transitions)
+  added = after.rules.transitions.missing_from(before.rules.transitions)
+  for move in removed { changes.push("The transition {move.text()} is removed.") }
+  for move in added { changes.push("The transition {move.text()} is added.") }
+  if changes.is_empty() { "The rules are the same." } else { changes.join(" ") }
+}
+
+fn totals_table(before: Totals, after: Totals) -> Html {
+  var rows: List<Html> = [
+    total_row("Shares uncrossed", before.uncrossed, after.uncrossed),
+    total_row("Shares traded continuously", before.continuous, after.continuous),
+  ]
+
+  var rules = before.rejections.keys()
+  for rule, _ in after.rejections { rules.push_unique(rule) }
+  for rule in rules.sorted_by(rule => rule[..]) {
+    (was, now) = (before.rejections.get(rule) else 0, after.rejections.get(rule) else 0)
+    rows.push(total_row("Rejections under “{rule}”", was, now))
+  }
+
+  var none_rejected: Html = ""
+  if rules.is_empty() { none_rejected = "<p>Neither side has a rejection.</p>" }
+  "<table><tr><th><th>Before<th>After</tr>{rows}</table>{none_rejected}"
+}
+
+fn total_row(title: Str, before: Int, after: Int) -> Html {
+  "<tr><td>{title}<td>{before}<td>{after}</tr>\n"
+}
+
+fn changed_table(symbols: [Changed]) -> Html {
+  if symbols.is_empty() { return "" }
+
+  var rows = List<Html>()
+  for changed in symbols {
+    sign = if changed.change > 0 { "+" } else { "" }
+    rows.push("""
+      <tr><td>{changed.symbol}<td>{changed.line_count}<td>{sign}{changed.change}
+      <td>{changed.first.line}<td><code>{changed.first.text}</code></tr>
+      """)
+  }
+
+  """
+    <h2>Symbols that differ</h2>
+    <table><tr><th>Symbol<th>Lines that differ<th>Change in shares uncrossed<th>First line<th>Its message</tr>
+    {rows}</table>
+    """
+}

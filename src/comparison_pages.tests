@@ -1,0 +1,112 @@
+import server/scenarios { TestClient, anonymous, kill, start }
+import ./main
+import ./scenes {
+  comparison_of, finished_comparison, finished_page, header, reviews_in, rows_in, session_of,
+  sign_up, submit, three_auctions,
+}
+
+// Uploads a session under the standard rules and under others, and returns their comparison's path.
+fn submit_both(client: TestClient, session: Str, fields: [(Str, Str)]) -> Text {
+  comparison_of(submit(client, session), submit(client, session, fields))
+}
+
+test "a comparison shows both sets of rules, their totals and the symbols that differ"
+    with scenarios {
+  scenarios.run(main.main, () => {
+    ann = sign_up("ann")
+    comparison = submit_both(ann, three_auctions, [("collar", "200")])
+    page = finished_comparison(ann, comparison)
+    expect page.contains("3 of 3 symbols finished on both sides. 2 lines differ, in 2 symbols.")
+    expect rows_in(page, "Rules")[1..3] == ["Collar | 500 bp | 200 bp", "Tick | 0.01 | 0.01"]
+    expect page.contains("<p>The collar goes from 500 to 200 bp.</p>")
+    expect rows_in(page, "Totals") == [
+      "Shares uncrossed | 450 | 110",
+      "Shares traded continuously | 0 | 300",
+      "Rejections under “The price is inside the collar” | 0 | 2",
+    ]
+
+    expect rows_in(page, "Symbols that differ")
+      == ["C | 1 | -300 | 14 | C,uncross,,10.40,300", "A | 1 | -40 | 6 | A,uncross,,10.30,100"]
+
+    (before, after) = reviews_in(comparison)
+    swapped = finished_comparison(ann, comparison_of(after, before))
+    expect rows_in(swapped, "Totals")[2]
+      == "Rejections under “The price is inside the collar” | 2 | 0"
+    expect rows_in(swapped, "Symbols that differ")
+      == ["C | 1 | +300 | 14 | C,uncross,,10.40,300", "A | 1 | +40 | 6 | A,uncross,,10.30,100"]
+  })
+}
+
+test "a comparison says so if nothing differs" with scenarios {
+  scenarios.run(main.main, () => {
+    ann = sign_up("ann")
+    page = finished_comparison(ann, submit_both(ann, three_auctions, [("collar", "400")]))
+    expect page.contains("Nothing differs on any line.")
+      and not page.contains("Symbols that differ")
+    expect rows_in(page, "Totals")
+      == ["Shares uncrossed | 450 | 450", "Shares traded continuously | 0 | 0"]
+    expect page.contains("Neither side has a rejection.")
+  })
+}
+
+test "a comparison names each rule that changed, and not the order of the transitions"
+    with scenarios {
+  scenarios.run(main.main, () => {
+    (ann, session) = (sign_up("ann"), session_of(1))
+    before = submit(ann, session, [("transitions", "pre_open>halt halt>uncross")])
+    after =
+      submit(ann, session, [("tick", "0.005"), ("transitions", "halt>continuous pre_open>halt")])
+    page = finished_comparison(ann, comparison_of(before, after))
+    expect rows_in(page, "Rules")[2..] == [
+      "Tick | 0.01 | 0.005",
+      "Transitions | pre_open>halt halt>uncross | halt>continuous pre_open>halt",
+    ]
+
+    expect page.contains(
+      "<p>The tick goes from 0.01 to 0.005. The transition halt&gt;uncross is removed. "
+        + "The transition halt&gt;continuous is added.</p>"
+    )
+
+    reordered = submit(ann, session, [("transitions", "halt>uncross pre_open>halt")])
+    expect ann.get(comparison_of(before, reordered)).contains("<p>The rules are the same.</p>")
+  })
+}
+
+test "reviews of the same bytes can be compared whatever their names, and no others can"
+    with scenarios {
+  scenarios.run(main.main, () => {
+    ann = sign_up("ann")
+    review = submit(ann, three_auctions)
+    renamed = submit(ann, three_auctions, name: "<b>copy.csv")
+    narrower = submit(ann, three_auctions, [("collar", "200")])
+    other = submit(ann, three_auctions.replace("b1", "b2"))
+
+    page = finished_comparison(ann, comparison_of(review, renamed))
+    expect rows_in(page, "Rules")[0] == "Review | monday.csv | <b>copy.csv"
+    refused = ann.get(comparison_of(review, other))
+    expect refused.status() == 400 and refused.contains("These reviews are of different files")
+
+    results = finished_page(ann, review)
+    expect results.count("/compare/") == 2
+      and results.contains("The collar goes from 500 to 200 bp.")
+    expect [renamed, narrower].all(path => results.contains(comparison_of(review, path)))
+    expect not finished_page(ann, other).contains("/compare/")
+  })
+}
+
+test "a review that's missing or someone else's can't be compared" with scenarios {
+  scenarios.run(main.main, () => {
+    (ann, bo) = (sign_up("ann"), sign_up("bo"))
+    (hers, his) = (submit(ann, three_auctions), submit(bo, three_auctions))
+    unrelated = submit(bo, session_of(1))
+    missing = bo.get(comparison_of(his, "/reviews/0"))
+    expect missing.status() == 404
+    for (before, after) in [(hers, hers), (hers, his), (his, hers), (unrelated, hers)] {
+      refused = bo.get(comparison_of(before, after))
+      expect refused.status() == 404 and refused.body == missing.body
+    }
+
+    expect anonymous().get(comparison_of(hers, hers)).status() == 401
+    expect not finished_page(bo, his).contains("/compare/")
+  })
+}
