@@ -7,7 +7,8 @@ import server/page
 
 const style: Html = embed "style.html"
 
-pub fn respond(title: Str, content: Html, status: u16 = 200) -> Response {
+// live.js replaces `content` as a page fills in, so a form that's typed in goes in `footer`.
+pub fn respond(title: Str, content: Html, status: u16 = 200, footer: Html = "") -> Response {
   page.html(status, """
     <!doctype html>
     <html lang="en">
@@ -17,6 +18,7 @@ pub fn respond(title: Str, content: Html, status: u16 = 200) -> Response {
     {style}
     <header><a href="/">Auction replayer</a></header>
     <main><h1>{title}</h1>{content}</main>
+    <footer>{footer}</footer>
     </html>
     """)
 }

@@ -17,6 +17,7 @@ import ./accounts
 import ./comparison_pages
 import ./layout
 import ./privacy
+import ./reruns
 import ./results
 import ./reviews
 import ./state { database, max_stored_gib }
@@ -40,6 +41,7 @@ claim never uses private_rows.read_as except [
 fn add_routes(edit router: http.Router<Text>) {
   accounts.add_routes(edit router)
   comparison_pages.add_routes(edit router)
+  reruns.add_routes(edit router)
   results.add_routes(edit router)
   reviews.add_routes(edit router)
   timelines.add_routes(edit router)

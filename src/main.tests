@@ -7,7 +7,10 @@ import server/two_worlds
 import server/scenarios {
   Reply, TestClient, anonymous, as_user, becomes_true, day, kill, set_disk_fault, start, wait,
 }
-import ./scenes { finished_page, header, log_in, send_form, session_of, sign_up, submit, upload }
+import ./scenes {
+  finished_comparison, rerun, finished_page, header, log_in, send_form, session_of, sign_up, submit,
+  upload,
+}
 
 fn with_server(scenario: fn()) { scenarios.run(main, scenario) }
 
@@ -71,6 +74,8 @@ test "a reviewer can keep 100 reviews, and has to delete one to add another" wit
     refused = upload(ann, session_of(1))
     expect refused.status() == 409 and refused.contains("You have 100 reviews.")
     expect submit(ann, session_of(1), name: "0.csv") == reviews[0]
+    expect ann.post("{reviews[0]}/rerun", "collar=1", :form).contains("You have 100 reviews.")
+    _ = rerun(ann, reviews[0], "")
 
     expect ann.post("{reviews[0]}/delete", "", :form).status() == 303
     expect upload(ann, session_of(1)).status() == 303
@@ -80,6 +85,17 @@ test "a reviewer can keep 100 reviews, and has to delete one to add another" wit
 fn main_with_little_room() -> u8 {
   serve(bytes_per_reviewer: 200) catch _ { return 1 }
   0
+}
+
+test "a rerun's file counts toward the storage limit, as an upload's does" with scenarios {
+  scenarios.run(main_with_little_room, () => {
+    ann = sign_up("ann")
+    review = submit(ann, session_of(2))
+    _ = rerun(ann, review, "collar=1")
+    refused = ann.post("{review}/rerun", "collar=2", :form)
+    expect refused.status() == 403 and refused.contains("delete a review to make room")
+    _ = rerun(ann, review, "collar=1")
+  })
 }
 
 // Most of these come from the library, where a refusal may have only a code for programs to read.
@@ -313,6 +329,7 @@ fn set_up_customer(name: Str) -> Customer {
   review = submit(owner, "{header}{name},continuous,,,", name: "{name}.csv")
   _ = finished_page(owner, review)
   expect owner.get("{review}/timeline?symbol={name}").status() == 200
+  _ = finished_comparison(owner, rerun(owner, review, "transitions=pre_open>continuous"))
   Customer { people: [owner], leavers: [(spare, spare.new_request("POST", "/logout", ""))] }
 }
 
@@ -334,12 +351,13 @@ test "nobody else can tell that Ann has uploaded a session" with scenarios {
   })
 }
 
-test "another site's form can't delete a review" with scenarios {
+test "another site's form can't delete or rerun a review" with scenarios {
   with_server(() => {
     review = submit(sign_up("ann"), session_of(1))
     var browser = anonymous().with_cookies()
     _ = browser.post("/login", "name=ann&password=ann+password")
     expect browser.post_cross_site("{review}/delete", "").status() == 403
+    expect browser.post_cross_site("{review}/rerun", "collar=1").status() == 403
     expect browser.get(review).status() == 200
   })
 }

@@ -8,6 +8,7 @@ import ./comparison_pages
 import ./layout
 import ./replay { Event }
 import ./reports { Summary }
+import ./reruns
 import ./state { Review, State, database }
 import ./ticks { Tick }
 import ./timelines
@@ -30,7 +31,7 @@ data Start is http.Query { from: Text = "", page: Int = 1 }
 data Rejections { events: List<(Text, Event)>, next: Start? }
 
 fn show_results(caller: SignedIn<Text>, request: Request, id: Str, start: Start) -> Response {
-  (name, content) = database.read(request, state => {
+  (review, content) = database.read(request, state => {
     viewer = access.viewer_for(caller)
     review = viewer.review(state, id)
     var content: Html = """
@@ -46,10 +47,10 @@ fn show_results(caller: SignedIn<Text>, request: Request, id: Str, start: Start)
       content.add("<script type='module' src='/live.js'></script>")
     }
 
-    (review.name, content)
+    (review, content)
   })
 
-  layout.respond(name, content)
+  layout.respond(review.name, content, footer: reruns.form(id, review))
 }
 
 // Tells the page whenever another symbol has finished.
@@ -84,6 +85,7 @@ fn overview(id: Str, review: Review) -> Html {
       The transitions are <code>{review.rules.transitions.text()}</code>.</p>
     <form class="actions" method="post" action="/reviews/{id}/delete">
       <a href="#rejections">Go to the rejections</a>
+      <a href="#rerun">Try other rules</a>
       <a href="/reviews/{id}/session">Download the session</a>
       <button>Delete this review</button>
     </form>

@@ -24,10 +24,9 @@ pub fn upload(
   send_form(client, parts)
 }
 
-pub fn send_form(client: TestClient, parts: [multipart.Part]) -> Reply {
+pub fn send_form(client: TestClient, parts: [multipart.Part], path: Str = "/reviews") -> Reply {
   form = multipart.encode(parts) catch _ { panic("a test sends plain names") }
-  client.with_header("content-type", form.content_type)
-    .call_with_bytes("POST", "/reviews", form.body)
+  client.with_header("content-type", form.content_type).call_with_bytes("POST", path, form.body)
 }
 
 // Uploads a session, and returns the path of its review.
@@ -108,4 +107,11 @@ pub fn finished_comparison(client: TestClient, comparison: Str) -> Text {
   reply = client.get(comparison)
   expect reply.status() == 200
   reply.body
+}
+
+// Reruns a review with these fields, as a browser sends them. Returns the path of the comparison.
+pub fn rerun(client: TestClient, review: Str, fields: Str) -> Text {
+  reply = client.post("{review}/rerun", fields, :form)
+  expect reply.status() == 303 and reviews_in(reply.header("location")).0 == review
+  reply.header("location")
 }

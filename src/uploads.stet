@@ -19,17 +19,16 @@ import ./state { Review, State, database, max_stored_gib }
 import ./ticks { Tick }
 import ./workers
 
-const standard_collar = "500"
-const standard_tick = "0.01"
+// A set of rules, as a form's fields have it.
+pub data Proposal { collar: Text, tick: Text, transitions: Text }
+
+const standard = Proposal { collar: "500", tick: "0.01", transitions: phases.standard_transitions }
+
+// What it takes to read and save the largest session.
+pub const room_to_save = http.Options { memory: 512 << 20, cpu: 5s, time_limit: 10m }
 
 pub fn add_routes(edit router: http.Router<Text>) {
-  large = http.Options {
-    max_body: max_file_bytes + 65_536,
-    memory: 512 << 20,
-    cpu: 5s,
-    time_limit: 10m,
-  }
-
+  large = http.Options { ..room_to_save, max_body: max_file_bytes + 65_536 }
   router.with(large, group => group.write("POST /reviews", upload))
 }
 
@@ -38,18 +37,24 @@ pub fn upload_form() -> Html {
     <form method="post" action="/reviews" enctype="multipart/form-data">
       <label>Session, as CSV with the columns symbol, type, order, price and quantity
         <input type="file" name="session" required></label>
-      <label>Collar on each side of the reference price, in basis points
-        <input type="number" name="collar" value="{standard_collar}" min="0" max="10000" required></label>
-      <label>Tick size <input name="tick" value="{standard_tick}" required></label>
-      <label>Allowed transitions
-        <textarea name="transitions" rows="6" cols="60" required>{phases.standard_transitions}</textarea></label>
+      {standard.inputs()}
       <button>Replay</button>
     </form>
     """
 }
 
+pub fn Proposal.inputs(self) -> Html {
+  """
+    <label>Collar on each side of the reference price, in basis points
+      <input type="number" name="collar" value="{@collar}" min="0" max="10000" required></label>
+    <label>Tick size <input name="tick" value="{@tick}" required></label>
+    <label>Allowed transitions
+      <textarea name="transitions" rows="6" cols="60" required>{@transitions}</textarea></label>
+    """
+}
+
 fn upload(caller: SignedIn<Text>, request: Request, form: multipart.Form) -> Response {
-  (tick, rules) = (tick_in(form.fields), rules_in(form.fields))
+  (tick, rules) = standard.changed_by(form.fields.all).checked()
   sent = form.file("session") else fail error.bad_request("Choose a session's file.")
   refuse_unread_parts(form)
   name = sent.header.client_file_name.first_bytes(200)
@@ -57,12 +62,24 @@ fn upload(caller: SignedIn<Text>, request: Request, form: multipart.Form) -> Res
     fail error.new(413, "A session's file can have at most {max_file_bytes} bytes.")
   }
 
-  session = request.compute(() => Frozen.of(sessions.read_session(sent.content, tick)))
-  id = attachments.create_many(
+  http.redirect("/reviews/{save_review(caller, request, name, sent.content, tick, rules)}")
+}
+
+// Checks a session, saves it and has it replayed. Returns the id of its review.
+pub fn save_review(
+  caller: SignedIn<Text>,
+  request: Request,
+  name: Str,
+  file: [u8],
+  tick: Tick,
+  rules: Rules,
+) -> Text {
+  session = request.compute(() => Frozen.of(sessions.read_session(file, tick)))
+  attachments.create_many(
     authors.caller(caller),
     caller.id,
     database.upload_folder(),
-    [sent.content[..]],
+    [file],
     database,
     (state, tx, files) => {
       review = Review {
@@ -81,30 +98,43 @@ fn upload(caller: SignedIn<Text>, request: Request, form: multipart.Form) -> Res
       "A reviewer can keep {max_stored_gib} GiB of files, so delete a review to make room."
     )
   }
-
-  http.redirect("/reviews/{id}")
 }
 
 // Otherwise a rule that's misspelled, or sent as a file, would quietly be replaced by its default.
 fn refuse_unread_parts(form: multipart.Form) {
   error.check(
-    form.files.all(file => file.header.field_name == "session")
-      and form.fields.all.all(((name, _)) => name is "collar" | "tick" | "transitions"),
+    form.files.all(file => file.header.field_name == "session") and are_all_rules(form.fields.all),
     "The form takes one file, session, and the text fields collar, tick and transitions.",
   )
 }
 
-fn tick_in(fields: multipart.Fields) -> Tick {
-  ticks.read_tick(fields.get("tick") else standard_tick)
-    else fail error.bad_request("The tick has to be from 0.0001 to 100, with at most four places.")
+pub fn are_all_rules(fields: [(Text, Text)]) -> Bool {
+  fields.all(((name, _)) => name is "collar" | "tick" | "transitions")
 }
 
-fn rules_in(fields: multipart.Fields) -> Rules {
-  collar = read_collar(fields.get("collar") else standard_collar) else fail error.bad_request(
+// A rule whose field was left out stays as it is.
+pub fn Proposal.changed_by(self, fields: [(Text, Text)]) -> Proposal {
+  Proposal {
+    collar: value_of(fields, "collar") else @collar,
+    tick: value_of(fields, "tick") else @tick,
+    transitions: value_of(fields, "transitions") else @transitions,
+  }
+}
+
+fn value_of(fields: [(Text, Text)], name: Literal) -> Text? {
+  sent = fields.filter(field => field.0 == name)
+  error.check(sent.size <= 1, "The field {name} was sent more than once.")
+  sent.first()?.1
+}
+
+// Fails with a 400 that says what's wrong.
+pub fn Proposal.checked(self) -> (Tick, Rules) {
+  tick = ticks.read_tick(@tick)
+    else fail error.bad_request("The tick has to be from 0.0001 to 100, with at most four places.")
+  collar = read_collar(@collar) else fail error.bad_request(
     "The collar has to be a whole number of basis points, from 0 to 10000."
   )
-  proposed = fields.get("transitions") else phases.standard_transitions
-  transitions = Transitions.parse(proposed) catch e {
+  transitions = Transitions.parse(@transitions) catch e {
     fail error.bad_request(match e {
       :unreadable => "List the transitions as in: continuous>halt halt>uncross"
       :to_itself => "A state can't have a transition to itself."
@@ -113,7 +143,7 @@ fn rules_in(fields: multipart.Fields) -> Rules {
     })
   }
 
-  Rules { transitions, collar }
+  (tick, Rules { transitions, collar })
 }
 
 fn read_collar(text: Str) -> BasisPoints? { BasisPoints.of(try text.to_int()) }

@@ -1,0 +1,70 @@
+// Replays a review's session under other rules, just as if its file had been uploaded again.
+import error
+import markup
+import multipart
+import url
+import server/blobs
+import server/http { Request, Response, SignedIn }
+import server/verbs { Verbs }
+import ./access
+import ./state { Review, database }
+import ./ticks
+import ./uploads { Proposal }
+
+pub fn add_routes(edit router: http.Router<Text>) {
+  router.with(uploads.room_to_save, group => group.write("POST /reviews/:id/rerun", start_rerun))
+}
+
+pub fn form(id: Str, review: Review) -> Html {
+  """
+    <h2 id="rerun">Try other rules</h2>
+    <form method="post" action="/reviews/{id}/rerun">
+      {rules_of(review).inputs()}
+      <button>Replay and compare</button>
+    </form>
+    """
+}
+
+fn rules_of(review: Review) -> Proposal {
+  Proposal {
+    collar: "{review.rules.collar}",
+    tick: ticks.price_text(1, review.tick),
+    transitions: review.rules.transitions.text(),
+  }
+}
+
+fn start_rerun(caller: SignedIn<Text>, request: Request, id: Str, body: http.Body) -> Response {
+  review = database.read(request, state => access.viewer_for(caller).review(state, id))
+  (tick, rules) = rules_of(review).changed_by(fields_in(request, body.bytes)).checked()
+  after = uploads.save_review(caller, request, review.name, file_of(review), tick, rules)
+  http.redirect("/reviews/{id}/compare/{after}")
+}
+
+// Reads either kind of form. An `http.Form` would ignore a rule that's misspelled.
+fn fields_in(request: Request, body: [u8]) -> List<(Text, Text)> {
+  if body.is_empty() { return [] }
+
+  (fields, has_file) = match request.media_type() else "" {
+    "application/x-www-form-urlencoded" =>
+      (url.parse_query(body.utf8_lossy()).map(field => (field.name, field.value)), false)
+    "multipart/form-data" => {
+      sent = multipart.read_with_files(request.header("content-type"), body)
+      (sent.fields.all, not sent.files.is_empty())
+    }
+    else => fail error.new(415, "Send the rules as a form.")
+  }
+
+  error.check(
+    uploads.are_all_rules(fields) and not has_file,
+    "The form takes only the text fields collar, tick and transitions.",
+  )
+
+  fields
+}
+
+fn file_of(review: Review) -> List<u8> {
+  var file = List<u8>()
+  blob = review.file.blob
+  blobs.read(database.upload_folder(), blob, 0, blob.size, chunk => file.extend(chunk))
+  file
+}
