@@ -4,14 +4,19 @@ import server/http { Request, Response, SignedIn }
 import server/verbs { Verbs }
 import ./access
 import ./comparisons { Changed, Comparison, Pair, Side, Totals }
+import ./differences { Difference }
 import ./layout
 import ./state { Review, database }
 import ./ticks
 
+const lines_per_page = 500
+
 pub fn add_routes(edit router: http.Router<Text>) {
-  // This reads every event of both reviews. With a time limit, it can do so on a busy server too.
+  // These may read every event of both reviews. With a time limit, they can do so on a busy server
+  // too.
   router.with(http.Options { time_limit: 5m }, group => {
     group.read("GET /reviews/:before/compare/:after", show_comparison)
+    group.read("GET /reviews/:before/compare/:after/lines", show_lines)
   })
 }
 
@@ -26,7 +31,7 @@ fn show_comparison(caller: SignedIn<Text>, request: Request, before: Str, after:
       {rules_table(pair.before, pair.after)}
       <h2>Totals</h2>
       {totals_table(comparison.before, comparison.after)}
-      {changed_table(comparison.changed)}
+      {changed_table(pair, comparison.changed)}
       """
   })
 
@@ -105,14 +110,15 @@ fn total_row(title: Str, before: Int, after: Int) -> Html {
   "<tr><td>{title}<td>{before}<td>{after}</tr>\n"
 }
 
-fn changed_table(symbols: [Changed]) -> Html {
+fn changed_table(pair: Pair, symbols: [Changed]) -> Html {
   if symbols.is_empty() { return "" }
 
   var rows = List<Html>()
   for changed in symbols {
     sign = if changed.change > 0 { "+" } else { "" }
     rows.push("""
-      <tr><td>{changed.symbol}<td>{changed.line_count}<td>{sign}{changed.change}
+      <tr><td>{lines_link(pair, changed.symbol, changed.first.line, changed.symbol)}
+      <td>{changed.line_count}<td>{sign}{changed.change}
       <td>{changed.first.line}<td><code>{changed.first.text}</code></tr>
       """)
   }
@@ -120,6 +126,68 @@ fn changed_table(symbols: [Changed]) -> Html {
   """
     <h2>Symbols that differ</h2>
     <table><tr><th>Symbol<th>Lines that differ<th>Change in shares uncrossed<th>First line<th>Its message</tr>
+    {rows}</table>
+    """
+}
+
+// ## One symbol's lines
+
+// `from` is the line of the session that the page begins at.
+data Wanted is http.Query { symbol: Text, from: Int = 1 }
+
+fn lines_link(pair: Pair, symbol: Str, from: Size, label: Str) -> Html {
+  "<a href='/reviews/{pair.before.id}/compare/{pair.after.id}/lines?symbol={symbol}&amp;from={from}'>{label}</a>"
+}
+
+fn show_lines(
+  caller: SignedIn<Text>,
+  request: Request,
+  before: Str,
+  after: Str,
+  wanted: Wanted,
+) -> Response {
+  content: Html = database.read(request, state => {
+    viewer = access.viewer_for(caller)
+    pair = Pair.open(state, viewer, before, after)
+    var content: Html = """
+      <p>From <a href="/reviews/{before}/compare/{after}">the comparison</a>.
+        {rule_changes(pair.before.review, pair.after.review)}</p>
+      """
+
+    match pair.symbol(state, viewer, wanted.symbol) {
+      none => content.add("<p>This symbol hasn't finished on both sides yet.</p>")
+      some(symbol) => {
+        found = pair.differences_from(state, viewer, symbol, wanted.from, lines_per_page + 1)
+        content.add(line_table(pair, found.first_items(lines_per_page)))
+        if found.get(lines_per_page) is some(next) {
+          content.add("<nav>{lines_link(pair, symbol.name, next.line, "More lines")}</nav>")
+        }
+      }
+    }
+
+    content
+  })
+
+  layout.respond(wanted.symbol, content)
+}
+
+fn line_table(pair: Pair, lines: [Difference]) -> Html {
+  if lines.is_empty() { return "<p>Nothing differs here.</p>" }
+
+  var rows = List<Html>()
+  for found in lines {
+    rows.push("<tr><td>{found.line}<td><code>{found.text}</code>")
+    for cell in found.cells(pair.before.review.tick, pair.after.review.tick) {
+      rows.push("<td>{cell}")
+    }
+
+    rows.push("</tr>\n")
+  }
+
+  """
+    <h2>Lines that differ</h2>
+    <table><tr><th>Line<th>Message<th>Shares before<th>Price before<th>Rule broken before
+    <th>Shares after<th>Price after<th>Rule broken after<th>Move in bp</tr>
     {rows}</table>
     """
 }

@@ -101,12 +101,59 @@ test "a review that's missing or someone else's can't be compared" with scenario
     unrelated = submit(bo, session_of(1))
     missing = bo.get(comparison_of(his, "/reviews/0"))
     expect missing.status() == 404
+    part = each("", "/lines?symbol=A")
     for (before, after) in [(hers, hers), (hers, his), (his, hers), (unrelated, hers)] {
-      refused = bo.get(comparison_of(before, after))
+      refused = bo.get(comparison_of(before, after) + part)
       expect refused.status() == 404 and refused.body == missing.body
     }
 
-    expect anonymous().get(comparison_of(hers, hers)).status() == 401
+    expect anonymous().get(comparison_of(hers, hers) + part).status() == 401
     expect not finished_page(bo, his).contains("/compare/")
+  })
+}
+
+// Returns where the first link after `marker` leads.
+fn link_after(page: Str, marker: Str) -> Text? {
+  link = try (try page.cut_text(marker).1).cut_text("<a href='").1
+  link.cut('\'').0.replace("&amp;", "&")
+}
+
+test "a symbol's row links to its lines, with both sides' facts and the move" with scenarios {
+  scenarios.run(main.main, () => {
+    ann = sign_up("ann")
+    session = three_auctions.replace("A,", "A&B/<C>,")
+    comparison = submit_both(ann, session, [("collar", "200"), ("tick", "0.005")])
+    link = link_after(finished_comparison(ann, comparison), "C,uncross") else panic("A is second")
+    page = ann.get(link).body
+    expect not page.contains("<C>")
+      and rows_in(page, "Lines that differ") == [
+        "6 | A&B/<C>,uncross,,10.30,100 | 100 | 10.30 |  | 60 | 10.100 | The price is inside the collar | -194",
+      ]
+
+    expect ann.get("{comparison}/lines?symbol=B").contains("Nothing differs here.")
+    expect ann.get("{comparison}/lines?symbol=D").status() == 404
+    expect ann.get("{comparison}/lines?symbol=C&from={Int.max_value()}").contains("Nothing differs")
+  })
+}
+
+// Only one side has an event for each cancel, so the two timelines' pages end on different lines.
+test "following the links lists every differing line once, in the file's order" with scenarios {
+  scenarios.run(main.main, () => {
+    ann = sign_up("ann")
+    opening = "A,reference,,10,\nA,uncross,,,\nA,continuous,,,\nA,halt,,,\n"
+    round = "A,buy,b,10,1\nA,sell,s,10,1\nA,cancel,b,,\nA,cancel,s,,\nA,reference,,10,\n"
+    fields = [("transitions", "pre_open>uncross uncross>continuous")]
+    comparison = submit_both(ann, header + opening + round.repeat(600), fields)
+    var link = link_after(finished_comparison(ann, comparison), "Symbols that differ")
+    var lines = List<Int?>(), page_count = 0
+    while link is some(path) {
+      page = ann.get(path).body
+      page_count += 1
+      lines += rows_in(page, "Lines that differ").map(row => row.cut(' ').0.to_int())
+      link = link_after(page, "<nav>")
+    }
+
+    cancels = List.filled_by(1_200, i => some(8 + i / 2 * 5 + i % 2))
+    expect page_count == 3 and lines == [some(5)] + cancels
   })
 }

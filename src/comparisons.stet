@@ -31,6 +31,12 @@ pub fn Pair.open(state: State, viewer: Viewer, before_id: Str, after_id: Str) ->
   }
 }
 
+// Returns none if the symbol is still waiting on either side.
+pub fn Pair.symbol(self, state: State, viewer: Viewer, name: Str) -> Symbol? {
+  before = try viewer.summary(state, @before.id, name)
+  Symbol { name, before, after: try viewer.summary(state, @after.id, name) }
+}
+
 // Returns the symbols that have finished on both sides, in byte order.
 pub fn Pair.symbols(self, state: State, viewer: Viewer) -> List<Symbol> {
   viewer.summaries(state, @before.id).filter_map(((name, before)) => {
@@ -81,6 +87,50 @@ fn end_of_page(events: [Event], page: Int, summary: Summary) -> Int {
 }
 
 pub fn Stretch.differences(self) -> List<Difference> { differences.between(@before, @after) }
+
+// Returns the symbol's first `limit` differences on line `from` or later.
+pub fn Pair.differences_from(
+  self,
+  state: State,
+  viewer: Viewer,
+  symbol: Symbol,
+  from: Int,
+  limit: Size,
+) -> List<Difference> {
+  var found = List<Difference>()
+  var next: Place? = Place {
+    line: from,
+    before_page: page_with(
+      from,
+      symbol.before,
+      page => viewer.timeline_page(state, @before.id, symbol.name, page),
+    ),
+    after_page: page_with(
+      from,
+      symbol.after,
+      page => viewer.timeline_page(state, @after.id, symbol.name, page),
+    ),
+  }
+
+  while next is some(place) and found.size < limit {
+    stretch = @stretch(state, viewer, symbol, place)
+    found += stretch.differences()
+    next = stretch.next
+  }
+
+  found.truncate(limit)
+  found
+}
+
+// Finds the page of a timeline that speaks for a line, by a binary search.
+fn page_with(
+  line: Int,
+  summary: Summary,
+  events_on: fn(Int) -> List<Event> fails error.Error,
+) -> Int {
+  pages = List.filled_by(summary.page_count, i => i + 1)
+  pages[pages.partition_point(page => end_of_page(events_on(page), page, summary) < line)]
+}
 
 // ## Adding up
 

@@ -147,7 +147,29 @@ test "a comparison agrees with the slow model, either way round and with itself"
   expect checked_comparison(state, Pair.open(state, ann(), "0", "0"), one, one).changed == []
 }
 
-// Otherwise the test above could pass without ever meeting them.
+test "from any line on, a symbol's differences are the slow model's, and swap with the reviews" (
+  seed: u64,
+) {
+  var state = State {}, rng = random.new(seed)
+  (one, other) = save_random_pair(edit state, seed)
+  (pair, swapped) = (Pair.open(state, ann(), "0", "1"), Pair.open(state, ann(), "1", "0"))
+  for name in finished_in(one, other) {
+    for (from, limit) in [(0, line_count), (rng.below(line_count + 2), rng.below(20))] {
+      expected = expected_lines(one, other, name).filter(((line, _, _)) => line >= from)
+      found = listed(state, pair, name, from, limit)
+      expect found == expected.first_items(limit)
+      expect listed(state, swapped, name, from, limit)
+        == found.map(((line, was, now)) => (line, now, was))
+    }
+  }
+}
+
+fn listed(state: State, pair: Pair, name: Str, from: Int, limit: Size) -> List<(Int, Said, Said)> {
+  symbol = pair.symbol(state, ann(), name) else panic("it has finished on both sides")
+  pair.differences_from(state, ann(), symbol, from, limit).map(as_said)
+}
+
+// Otherwise the tests above could pass without ever meeting them.
 test "the random pairs have gains, losses, ties, waiting symbols and symbols that don't differ" {
   var seen = Set<Text>()
   for seed in 0..40 {

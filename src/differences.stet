@@ -51,6 +51,20 @@ fn earlier(one: read Event?, other: read Event?) -> read Event? {
   if first.line <= second.line { one } else { other }
 }
 
+// The shares, the price and the rule, as their own report writes them. A missing one is blank.
+fn Facts.texts(self, tick: Tick) -> List<Text> {
+  [
+    @shares.map(shares => "{shares}") else "",
+    @price.map(price => ticks.amount_text(price, tick)) else "",
+    @rule else "",
+  ]
+}
+
+// Both sides' facts and the move, as the page of lines and the export show them.
+pub fn Difference.cells(self, before: Tick, after: Tick) -> List<Text> {
+  @before.texts(before) + @after.texts(after) + [@move().map(move => "{move}") else ""]
+}
+
 // The change in basis points of the price before, with halves rounded away from zero. Returns none
 // unless both sides have a price.
 pub fn Difference.move(self) -> Int? {

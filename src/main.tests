@@ -329,7 +329,9 @@ fn set_up_customer(name: Str) -> Customer {
   review = submit(owner, "{header}{name},continuous,,,", name: "{name}.csv")
   _ = finished_page(owner, review)
   expect owner.get("{review}/timeline?symbol={name}").status() == 200
-  _ = finished_comparison(owner, rerun(owner, review, "transitions=pre_open>continuous"))
+  comparison = rerun(owner, review, "transitions=pre_open>continuous")
+  _ = finished_comparison(owner, comparison)
+  expect owner.get("{comparison}/lines?symbol={name}").status() == 200
   Customer { people: [owner], leavers: [(spare, spare.new_request("POST", "/logout", ""))] }
 }
 
