@@ -53,6 +53,7 @@ fn overview(pair: Pair, comparison: Comparison) -> Html {
   """
     <p role="status"><progress value="{compared}" max="{all}"></progress>
       {compared.with_commas()} of {all.with_noun("symbol", "symbols")} finished on both sides. {verdict}</p>
+    <p><a href="/reviews/{pair.before.id}/compare/{pair.after.id}/csv">Download the lines that differ, as CSV</a></p>
     """
 }
 

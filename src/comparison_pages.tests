@@ -101,7 +101,7 @@ test "a review that's missing or someone else's can't be compared" with scenario
     unrelated = submit(bo, session_of(1))
     missing = bo.get(comparison_of(his, "/reviews/0"))
     expect missing.status() == 404
-    part = each("", "/lines?symbol=A")
+    part = each("", "/lines?symbol=A", "/csv")
     for (before, after) in [(hers, hers), (hers, his), (his, hers), (unrelated, hers)] {
       refused = bo.get(comparison_of(before, after) + part)
       expect refused.status() == 404 and refused.body == missing.body

@@ -31,6 +31,10 @@ pub fn Pair.open(state: State, viewer: Viewer, before_id: Str, after_id: Str) ->
   }
 }
 
+pub fn Pair.is_finished(self) -> Bool {
+  @before.review.is_finished() and @after.review.is_finished()
+}
+
 // Returns none if the symbol is still waiting on either side.
 pub fn Pair.symbol(self, state: State, viewer: Viewer, name: Str) -> Symbol? {
   before = try viewer.summary(state, @before.id, name)

@@ -15,6 +15,7 @@ import server/saved_state_disk
 import ./access
 import ./accounts
 import ./comparison_pages
+import ./exports
 import ./layout
 import ./privacy
 import ./reruns
@@ -41,6 +42,7 @@ claim never uses private_rows.read_as except [
 fn add_routes(edit router: http.Router<Text>) {
   accounts.add_routes(edit router)
   comparison_pages.add_routes(edit router)
+  exports.add_routes(edit router)
   reruns.add_routes(edit router)
   results.add_routes(edit router)
   reviews.add_routes(edit router)

@@ -43,7 +43,7 @@ fn show_results(caller: SignedIn<Text>, request: Request, id: Str, start: Start)
       {rejection_table(id, rejections_from(state, viewer, id, start), review.tick)}
       """
 
-    if review.finished_count < review.symbol_count {
+    if not review.is_finished() {
       content.add("<script type='module' src='/live.js'></script>")
     }
 

@@ -24,6 +24,8 @@ pub data Review {
   rejection_count: Size = 0,
 } where finished_count <= symbol_count
 
+pub fn Review.is_finished(self) -> Bool { @finished_count == @symbol_count }
+
 pub fn Review.has_same_file(self, other: Review) -> Bool { @file.sha256 == other.file.sha256 }
 
 // A reviewer's id and a review's, then a symbol, and then a page's number, which counts from 1.
