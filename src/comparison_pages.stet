@@ -1,6 +1,7 @@
 // The pages that compare two reviews of the same file.
 import markup
 import server/http { Request, Response, SignedIn }
+import server/updates
 import server/verbs { Verbs }
 import ./access
 import ./comparisons { Changed, Comparison, Pair, Side, Totals }
@@ -18,6 +19,8 @@ pub fn add_routes(edit router: http.Router<Text>) {
     group.read("GET /reviews/:before/compare/:after", show_comparison)
     group.read("GET /reviews/:before/compare/:after/lines", show_lines)
   })
+
+  router.stream("GET /reviews/:before/compare/:after/events", watch)
 }
 
 fn show_comparison(caller: SignedIn<Text>, request: Request, before: Str, after: Str) -> Response {
@@ -25,7 +28,7 @@ fn show_comparison(caller: SignedIn<Text>, request: Request, before: Str, after:
     viewer = access.viewer_for(caller)
     pair = Pair.open(state, viewer, before, after)
     comparison = pair.compare(state, viewer)
-    """
+    var content: Html = """
       {overview(pair, comparison)}
       <h2>Rules</h2>
       {rules_table(pair.before, pair.after)}
@@ -33,9 +36,20 @@ fn show_comparison(caller: SignedIn<Text>, request: Request, before: Str, after:
       {totals_table(comparison.before, comparison.after)}
       {changed_table(pair, comparison.changed)}
       """
+
+    if not pair.is_finished() { content.add(layout.live_updates) }
+    content
   })
 
   layout.respond("Comparison", content)
+}
+
+// Tells the page whenever another symbol has finished on either side.
+fn watch(caller: SignedIn<Text>, edit out: http.Stream, request: Request, before: Str, after: Str) {
+  updates.notify_on_change(request, caller.id, edit out, () => {
+    pair = Pair.open(database.state(), access.viewer_for(caller), before, after)
+    some(pair.before.review.finished_count + pair.after.review.finished_count)
+  })
 }
 
 fn overview(pair: Pair, comparison: Comparison) -> Html {

@@ -1,4 +1,4 @@
-import server/scenarios { TestClient, anonymous, kill, start }
+import server/scenarios { TestClient, anonymous, set_disk_fault, wait }
 import ./main
 import ./scenes {
   comparison_of, finished_comparison, finished_page, header, reviews_in, rows_in, session_of,
@@ -101,7 +101,7 @@ test "a review that's missing or someone else's can't be compared" with scenario
     unrelated = submit(bo, session_of(1))
     missing = bo.get(comparison_of(his, "/reviews/0"))
     expect missing.status() == 404
-    part = each("", "/lines?symbol=A", "/csv")
+    part = each("", "/lines?symbol=A", "/csv", "/events")
     for (before, after) in [(hers, hers), (hers, his), (his, hers), (unrelated, hers)] {
       refused = bo.get(comparison_of(before, after) + part)
       expect refused.status() == 404 and refused.body == missing.body
@@ -155,5 +155,45 @@ test "following the links lists every differing line once, in the file's order" 
 
     cancels = List.filled_by(1_200, i => some(8 + i / 2 * 5 + i % 2))
     expect page_count == 3 and lines == [some(5)] + cancels
+  })
+}
+
+// Each symbol has a rejection on one line before, and on two lines after.
+test "a comparison fills in live, and counts only the symbols that have finished on both sides"
+    with scenarios {
+  scenarios.run(main.main, () => {
+    ann = sign_up("ann")
+    set_disk_fault(:slow(100ms))  // Otherwise a replay takes no simulated time.
+    early = submit(ann, session_of(100))
+    wait(each(1s, 10m))
+    late = submit(ann, session_of(100), [("transitions", "uncross>continuous")])
+    is_swapped = each(false, true)
+    comparison = if is_swapped { comparison_of(late, early) } else { comparison_of(early, late) }
+    live = ann.stream("{comparison}/events")
+
+    var counts = List<Int>()
+    while counts.last() != some(100) {
+      expect live.next(10s).contains("changed")
+      page = ann.get(comparison).body
+      count = page.count("/lines?symbol=")
+      expect page.contains(" {count} of 100 symbols finished on both sides.")
+      expect page.contains("Nothing differs so far.") == (count == 0)
+      expect page.contains("/live.js") == (count < 100)
+      if count > 0 {
+        totals = if is_swapped { "{2 * count} | {count}" } else { "{count} | {2 * count}" }
+        expect rows_in(page, "Totals")[2].ends_with("” | {totals}")
+      }
+
+      if counts.is_empty() {
+        expect ann.get("{comparison}/lines?symbol=S99").contains("hasn't finished on both sides")
+      }
+
+      counts.push(count)
+    }
+
+    expect Set.of(counts).size >= 3
+    _ = ann.post("{early}/delete", "", :form)
+    _ = live.wait_for_close(10s)
+    expect ann.get("{comparison}/events").status() == 404
   })
 }

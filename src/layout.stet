@@ -7,6 +7,9 @@ import server/page
 
 const style: Html = embed "style.html"
 
+// Has a page read itself again whenever the stream at its path plus /events says to.
+pub const live_updates: Html = "<script type='module' src='/live.js'></script>"
+
 // live.js replaces `content` as a page fills in, so a form that's typed in goes in `footer`.
 pub fn respond(title: Str, content: Html, status: u16 = 200, footer: Html = "") -> Response {
   page.html(status, """

@@ -1,4 +1,4 @@
-// Reads the results page again whenever the server says that more symbols have finished.
+// Reads a results page or a comparison again whenever the server says that more symbols have finished.
 const events = new EventSource(location.pathname + "/events");
 let isStale = false;
 let isRefreshing = false;

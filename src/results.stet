@@ -43,9 +43,7 @@ fn show_results(caller: SignedIn<Text>, request: Request, id: Str, start: Start)
       {rejection_table(id, rejections_from(state, viewer, id, start), review.tick)}
       """
 
-    if not review.is_finished() {
-      content.add("<script type='module' src='/live.js'></script>")
-    }
+    if not review.is_finished() { content.add(layout.live_updates) }
 
     (review, content)
   })

@@ -200,26 +200,36 @@ async function relayEvents(tab, reply) {
   throw new Error("the server ended the stream");
 }
 
-test("a real review's page fills in by itself", { timeout: 120_000 }, async () => {
+// Opens a page that's still filling in, and returns what it shows once it has stopped listening.
+async function watchUntilDone(page, fetch) {
+  const html = await page.text();
+  assert.match(html, /<script type='module' src='\/live.js'>/);
+
+  const tab = openTab(page.url, html, {
+    fetch,
+    setTimeout: (resume, ms) => setTimeout(resume, ms).unref(), // So that a failed test still ends.
+  });
+  const hangUp = new AbortController();
+  const stream = await fetch(tab.eventsUrl, { signal: hangUp.signal });
+  const relayed = relayEvents(tab, stream);
+  while (tab.events.readyState !== FakeEventSource.CLOSED) await Promise.race([relayed, sleep(50)]);
+  hangUp.abort();
+  await assert.rejects(relayed, { name: "AbortError" });
+  return tab.main;
+}
+
+test("a real review's page and its rerun's fill in by themselves", { timeout: 120_000 }, async () => {
   const fetchAsAnn = await join("ann");
   const lines = Array.from({ length: 5_000 }, (_, i) => `S${i},continuous,,,\n`);
   const body = new FormData();
   body.set("session", new Blob(["symbol,type,order,price,quantity\n", ...lines]), "day.csv");
   const page = await fetchAsAnn("/reviews", { method: "POST", body });
-  const html = await page.text();
-  assert.match(html, /<script type='module' src='\/live.js'>/);
+  const results = await watchUntilDone(page, fetchAsAnn);
+  assert.ok(results.includes("5000 of 5,000 symbols replayed, with 5,000 rejections"));
+  assert.ok(!results.includes(">waiting<"));
 
-  const tab = openTab(page.url, html, {
-    fetch: fetchAsAnn,
-    setTimeout: (resume, ms) => setTimeout(resume, ms).unref(), // So that a failed test still ends.
-  });
-  const hangUp = new AbortController();
-  const stream = await fetchAsAnn(tab.eventsUrl, { signal: hangUp.signal });
-  const relayed = relayEvents(tab, stream);
-  while (tab.events.readyState !== FakeEventSource.CLOSED) await Promise.race([relayed, sleep(50)]);
-  hangUp.abort();
-  await assert.rejects(relayed, { name: "AbortError" });
-
-  assert.ok(tab.main.includes("5000 of 5,000 symbols replayed, with 5,000 rejections"));
-  assert.ok(!tab.main.includes(">waiting<"));
+  const rules = new URLSearchParams({ transitions: "pre_open>continuous" });
+  const rerun = await fetchAsAnn(`${page.url}/rerun`, { method: "POST", body: rules });
+  const comparison = await watchUntilDone(rerun, fetchAsAnn);
+  assert.ok(comparison.includes("5,000 of 5,000 symbols finished on both sides. 5,000 lines differ"));
 });
