@@ -1,0 +1,107 @@
+#!/usr/bin/env python3
+"""Reruns, compares and exports the largest sessions on the built server."""
+import http.client
+import os
+import time
+
+from run import HEADER, MAX_MESSAGES, Reviewer, call, full_size, start
+
+ALL_REFUSED = "transitions=uncross>continuous"
+UNDECLARED = "Only declared transitions are allowed"
+
+
+def rerun(reviewer, review, fields):
+    """Returns the paths of the new review and of the comparison."""
+    headers = {**reviewer.cookie, "content-type": "application/x-www-form-urlencoded"}
+    reply, page = call("POST", review + "/rerun", fields, headers)
+    assert reply.status == 303, (reply.status, page[-300:])
+    comparison = reply.getheader("location")
+    return "/reviews/" + comparison.split("/")[-1], comparison
+
+
+def begin_export(reviewer, comparison):
+    """Returns a reply whose body hasn't been read, and is too long to fit in the sockets' buffers."""
+    connection = http.client.HTTPConnection("127.0.0.1", int(os.environ["PORT"]), timeout=120)
+    connection.request("GET", comparison + "/csv", headers=reviewer.cookie)
+    reply = connection.getresponse()
+    assert reply.status == 200, reply.status
+    return reply
+
+
+def timed(title, work):
+    began = time.monotonic()
+    result = work()
+    print(f"{title}: {time.monotonic() - began:.1f} s")
+    return result
+
+
+def halts(symbol_count):
+    """Every line is a move that the standard transitions allow."""
+    rounds = MAX_MESSAGES // symbol_count // 2
+    day = ["halt,,,", "pre_open,,,"] * rounds
+    return [f"S{symbol},{message}" for message in day for symbol in range(symbol_count)]
+
+
+def refused_rows(lines):
+    numbered = sorted((line.split(",")[0], i + 2) for i, line in enumerate(lines))
+    return [f"{symbol},{number},,,,,,{UNDECLARED}," for symbol, number in numbered]
+
+
+def try_most_symbols(ann, bo):
+    lines = halts(5_000)
+    before = ann.upload(full_size(lines))
+    after, comparison = timed("rerun", lambda: rerun(ann, before, ALL_REFUSED))
+    assert call("GET", comparison + "/csv", headers=ann.cookie)[0].status == 409
+    for review in [before, after]:
+        ann.wait_for(review)
+
+    page = timed("comparison of 5,000 symbols", lambda: ann.get(comparison))
+    assert "500,000 lines differ, in 5,000 symbols." in page, page[:1500]
+    assert page.count("/lines?symbol=") == 5_000
+
+    export = begin_export(ann, comparison)
+    timed("small upload during an export", lambda: bo.wait_for(bo.upload(HEADER + "A,halt,,,\n")))
+    assert timed("export", export.read).decode().splitlines()[1:] == refused_rows(lines)
+
+
+def try_longest_symbol(ann):
+    lines = halts(1)
+    before = ann.upload(full_size(lines))
+    after, comparison = rerun(ann, before, ALL_REFUSED)
+    same, unchanged = rerun(ann, before, "collar=1")
+    for review in [before, after, same]:
+        ann.wait_for(review)
+
+    page = timed("comparison of one symbol", lambda: ann.get(comparison))
+    assert "500,000 lines differ, in 1 symbol." in page, page[:1500]
+    last = timed("its last lines", lambda: ann.get(f"{comparison}/lines?symbol=S0&from=499502"))
+    assert last.count(UNDECLARED) == 500 and "<td>500001<" in last and "More lines" not in last
+    assert timed("export", lambda: ann.get(comparison + "/csv")).splitlines()[1:] == refused_rows(lines)
+
+    # These read every event, and have nothing to send on the way.
+    assert "Nothing differs" in ann.get(unchanged)
+    assert "Nothing differs" in ann.get(unchanged + "/lines?symbol=S0")
+    assert len(ann.get(unchanged + "/csv").splitlines()) == 1
+
+    # An export that loses a review mustn't look whole.
+    export = begin_export(ann, comparison)
+    ann.delete(after)
+    try:
+        export.read()
+        raise AssertionError("the export of a deleted review ended as usual")
+    except (http.client.IncompleteRead, ConnectionResetError):
+        pass
+
+
+def main():
+    server = start()
+    try:
+        ann, bo = Reviewer("ann"), Reviewer("bob")
+        try_most_symbols(ann, bo)
+        try_longest_symbol(ann)
+    finally:
+        server.kill()
+
+
+if __name__ == "__main__":
+    main()
