@@ -76,6 +76,7 @@
 - `DELETE /me` removes a reviewer, with all of their reviews.
 - A rerun has an upload's refusals and limits. It keeps its own copy of the file, which counts toward the
   1 GiB. A field that's blank, unknown, sent twice or sent as a file is refused.
+- Two of a reviewer's reruns are read and saved at a time, and any others wait for them.
 - Two reviews can be compared if their files have the same bytes, whatever their names. Different files
   get a 400, but a review that's missing or someone else's gets a 404 first.
 - A line differs when the shares uncrossed there, the price or the rule that it broke does. An uncross of

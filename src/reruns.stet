@@ -5,11 +5,16 @@ import multipart
 import url
 import server/blobs
 import server/http { Request, Response, SignedIn }
+import server/slots
 import server/verbs { Verbs }
 import ./access
 import ./state { Review, database }
 import ./ticks
 import ./uploads { Proposal }
+
+// The server holds back uploads by the size of their bodies, but a rerun's tiny body can stand for
+// 20 MB. So any more than this wait their turn.
+const reruns_per_reviewer = 2
 
 pub fn add_routes(edit router: http.Router<Text>) {
   router.with(uploads.room_to_save, group => group.write("POST /reviews/:id/rerun", start_rerun))
@@ -34,10 +39,18 @@ fn rules_of(review: Review) -> Proposal {
 }
 
 fn start_rerun(caller: SignedIn<Text>, request: Request, id: Str, body: http.Body) -> Response {
-  review = database.read(request, state => access.viewer_for(caller).review(state, id))
-  (tick, rules) = rules_of(review).changed_by(fields_in(request, body.bytes)).checked()
-  after = uploads.save_review(caller, request, review.name, file_of(review), tick, rules)
+  after = slots.run_when_free("reruns for {caller.id}", () => reruns_per_reviewer, forever, () => {
+    save_rerun(caller, request, id, body.bytes)
+  }) else fail error.unavailable("the rerun was canceled")
+
   http.redirect("/reviews/{id}/compare/{after}")
+}
+
+// Returns the id of the review that has the new rules.
+fn save_rerun(caller: SignedIn<Text>, request: Request, id: Str, body: [u8]) -> Text {
+  review = database.read(request, state => access.viewer_for(caller).review(state, id))
+  (tick, rules) = rules_of(review).changed_by(fields_in(request, body)).checked()
+  uploads.save_review(caller, request, review.name, file_of(review), tick, rules)
 }
 
 // Reads either kind of form. An `http.Form` would ignore a rule that's misspelled.

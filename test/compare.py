@@ -3,6 +3,7 @@
 import http.client
 import os
 import time
+from concurrent.futures import ThreadPoolExecutor
 
 from run import HEADER, MAX_MESSAGES, Reviewer, call, full_size, start
 
@@ -93,12 +94,21 @@ def try_longest_symbol(ann):
         pass
 
 
+def try_many_reruns(ann):
+    """Together these would need more memory than the server has."""
+    review = ann.upload(full_size(halts(1)))
+    with ThreadPoolExecutor(60) as pool:
+        assert all(after == review for after, _ in pool.map(lambda _: rerun(ann, review, ""), range(60)))
+
+
 def main():
+    os.environ["STET_MEMORY"] = "2G"
     server = start()
     try:
         ann, bo = Reviewer("ann"), Reviewer("bob")
         try_most_symbols(ann, bo)
         try_longest_symbol(ann)
+        try_many_reruns(ann)
     finally:
         server.kill()
 
