@@ -50,7 +50,13 @@ fn start_rerun(caller: SignedIn<Text>, request: Request, id: Str, body: http.Bod
 fn save_rerun(caller: SignedIn<Text>, request: Request, id: Str, body: [u8]) -> Text {
   review = database.read(request, state => access.viewer_for(caller).review(state, id))
   (tick, rules) = rules_of(review).changed_by(fields_in(request, body)).checked()
-  uploads.save_review(caller, request, review.name, file_of(review), tick, rules)
+  file = file_of(review) catch e {
+    // If the review has just been deleted with its file, this fails with a 404 instead.
+    _ = database.read(request, state => access.viewer_for(caller).review(state, id))
+    fail e
+  }
+
+  uploads.save_review(caller, request, review.name, file, tick, rules)
 }
 
 // Reads either kind of form. An `http.Form` would ignore a rule that's misspelled.
