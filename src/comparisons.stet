@@ -9,6 +9,7 @@ import ./differences { Difference, Timeline }
 import ./replay { Event }
 import ./reports { Summary }
 import ./state { Review, State }
+import ./wording
 
 pub data Side { id: Text, review: Review }
 
@@ -146,11 +147,23 @@ pub data Totals {
 }
 
 fn Totals.add(edit self, timeline: Timeline) {
+  claim @uncrossed == old @uncrossed + timeline.events.sum(event => shares_in(event))
+  claim every rule: Literal {
+    (@rejections.get(rule) else 0)
+      == ((old @rejections).get(rule) else 0)
+        + timeline.events.count(event => wording.rule_broken_by(event) == rule)
+  }
+
   for event in timeline.events {
     facts = differences.facts_in(event, timeline.tick)
     if facts.shares is some(shares) { @uncrossed += shares }
-    if facts.rule is some(rule) { @rejections.increment(rule) }
+    if facts.rule is some(rule) { @rejections.get_or_insert(rule, 0) += 1 }
   }
+}
+
+spec fn shares_in(event: Event) -> Int {
+  :uncrossed(verdict) = event.outcome else return 0
+  min(verdict.chosen.demand, verdict.chosen.supply)
 }
 
 // A symbol that differs. `change` is in its shares uncrossed.

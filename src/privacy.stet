@@ -1,12 +1,13 @@
-// Proves that looking up a review, a summary or a page of a timeline reveals nothing of another
-// reviewer's rows. Nothing calls this code.
+// Proves that looking up a review, a pair to compare, a summary or a page of a timeline reveals
+// nothing of another reviewer's rows. Nothing calls this code.
 //
 // A proof can't follow a walk over a table that has changed, so the pages that list reviews,
-// symbols and rejections are left to the test "nobody else can tell that Ann has uploaded a
-// session".
+// symbols, rejections and differences are left to the test "nobody else can tell that Ann has
+// uploaded a session".
 import error
 import server/private_rows { Private }
 import ./access { Viewer }
+import ./comparisons { Pair }
 import ./replay { Event }
 import ./reports { Summary }
 import ./state { PageKey, Review, State }
@@ -19,7 +20,7 @@ pub data Rows {
   page: Private<List<Event>>?,
 }
 
-pub data Question { id: Text, symbol: Text, page: Int }
+pub data Question { id: Text, other_id: Text, symbol: Text, page: Int }
 
 type Answer<T> = found(T) | refused(error.Error)
 
@@ -43,9 +44,10 @@ fn answers(
   state: State,
   viewer: Viewer,
   asked: Question,
-) -> (Answer<Review>, Answer<Summary?>, Answer<List<Event>>) {
+) -> (Answer<Review>, Answer<Pair>, Answer<Summary?>, Answer<List<Event>>) {
   (
     answer(() => viewer.review(state, asked.id)),
+    answer(() => Pair.open(state, viewer, asked.id, asked.other_id)),
     answer(() => viewer.summary(state, asked.id, asked.symbol)),
     answer(() => viewer.timeline_page(state, asked.id, asked.symbol, asked.page)),
   )
