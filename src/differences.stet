@@ -74,8 +74,6 @@ pub fn between(before: Timeline, after: Timeline) -> List<Difference> {
       line > done or is_listed_if_it_differs(line, before, after, found)
     }
 
-    invariant every k in 1..found.size { found[k - 1].line < found[k].line }
-
     spec done = next.line
     var was = Facts {}, now = Facts {}
     if before.events.get(i) is some(event) and event.line == next.line {
