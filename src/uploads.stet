@@ -123,7 +123,7 @@ pub fn Proposal.changed_by(self, fields: [(Text, Text)]) -> Proposal {
 
 fn value_of(fields: [(Text, Text)], name: Literal) -> Text? {
   sent = fields.filter(field => field.0 == name)
-  error.check(sent.size <= 1, "The field {name} was sent more than once.")
+  error.check(sent.size <= 1, "{name}: it was sent more than once")
   sent.first()?.1
 }
 
