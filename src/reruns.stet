@@ -81,6 +81,8 @@ fn fields_in(request: Request, body: [u8]) -> List<(Text, Text)> {
   fields
 }
 
+// `grade notes` says that server/blobs isn't part of this kit. But server/attachments, which keeps
+// its files there, has no call of its own that reads one back, and keeps their paths private.
 fn file_of(review: Review) -> List<u8> {
   var file = List<u8>()
   blob = review.file.blob
