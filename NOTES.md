@@ -1,13 +1,14 @@
 # Notes
 
 ## Open questions
-- Should the export guard a spreadsheet against a symbol such as `=1+1`, by putting a `'` before it? For
-  now a symbol is written exactly, as it is in the reviewer's own session file, so that rows can be
-  matched with that file.
+- Should `imbalance>continuous` only end a period that interrupted continuous trading? For now it ends
+  any, as it always has. So it also lets a symbol open, or reopen after a halt, with no uncross, and what
+  matches then isn't held to the collar.
 
 ## What must always hold
 1. A symbol only moves along the declared transitions.
-2. Continuous trading never reaches the uncross without a halt or a pre-open in between.
+2. Continuous trading never reaches the uncross without a halt or a pre-open in between, even by way of
+   an imbalance period.
 3. The uncross price is inside the collar, and no price there matches more. Ties go to the smaller
    imbalance, and then to the price nearest the reference. Any other recorded price is rejected.
 4. An uncross never matches more than either side offers at its price. It takes the same volume from
@@ -27,10 +28,18 @@
     a saved report or reveals another reviewer's.
 13. Comparing or exporting the largest sessions works, even if nearly every line differs, and doesn't hold
     up a small upload.
+14. No shares trade during an imbalance period, and once continuous trading resumes, no bid meets an ask.
+15. Adding `continuous>imbalance` or `imbalance>continuous` changes nothing in the report of a symbol that
+    never tries either move.
+16. Rules that were accepted before a mid-day imbalance period was allowed give the same reports as then.
 
 ## Other rules
 - The declared transitions are those that the reviewer proposes with the upload, or else a standard set.
-  A set that would let continuous trading skip the halt or pre-open is refused.
+  A set with `continuous>uncross` is refused. So is one with `continuous>imbalance` and
+  `imbalance>uncross`, unless it also has `pre_open>imbalance` or `halt>imbalance`, as the standard set does.
+- An uncross in an imbalance period that interrupted continuous trading is rejected, even though
+  `imbalance>uncross` is declared, and the symbol stays in the period. That rule comes after the declared
+  transitions, and before the need for a reference price.
 - Only a `reference` message moves the reference price. Trades don't.
 - An uncross with no reference price is rejected, and doesn't move the symbol. So under the standard
   transitions, its move to continuous trading is rejected too.
@@ -76,6 +85,8 @@
 - `DELETE /me` removes a reviewer, with all of their reviews.
 - A rerun has an upload's refusals and limits. It keeps its own copy of the file, which counts toward the
   1 GiB. A field that's blank, unknown, sent twice or sent as a file is refused.
+- A review that's too old to be rerun gets its 409 even if no rule changes, but bad rules get their 400
+  first.
 - Two of a reviewer's reruns are read and saved at a time, and any others wait for them.
 - Two reviews can be compared if their files have the same bytes, whatever their names. Different files
   get a 400, but a review that's missing or someone else's gets a 404 first.
