@@ -12,7 +12,7 @@ pub table Phase | title: Str {
 
 pub data Move { from: Phase, to: Phase }
 
-// Only `Transitions.of` makes one, so no set of rules has a way around the halt.
+// Only `Transitions.of` makes one, so no set of rules has a shortcut.
 pub type Transitions { pub readonly moves: List<Move> }
   claim not has_shortcut(@moves)
 
@@ -21,12 +21,15 @@ pub Transitions is store.Row
 // Why a proposed set of transitions can't be used.
 pub type BadTransitions = unreadable | to_itself | shortcut
 
-// With five states, these are the only ways from continuous trading to the uncross that avoid both
-// the halt and pre-open. `no_uncross_without_a_call` proves that.
+// Whether these would take continuous trading straight to the uncross, or through an imbalance
+// period that no halt or pre-open leads to. If one does, `imbalance>uncross` has a proper use, and
+// it's the replay that rejects the other.
 fn has_shortcut(moves: [Move]) -> Bool {
   moves.has(Move { from: :continuous, to: :uncross })
     or (moves.has(Move { from: :continuous, to: :imbalance })
-      and moves.has(Move { from: :imbalance, to: :uncross }))
+      and moves.has(Move { from: :imbalance, to: :uncross })
+      and not moves.has(Move { from: :pre_open, to: :imbalance })
+      and not moves.has(Move { from: :halt, to: :imbalance }))
 }
 
 pub fn Transitions.of(take moves: List<Move>) -> Transitions {
@@ -72,40 +75,3 @@ pub fn Move.text(self) -> Text { "{@from.name}>{@to.name}" }
 
 // Returns the list in the form that `parse` reads.
 pub fn Transitions.text(self) -> Text { @moves.map(move => move.text()).join(" ") }
-
-// Whether each state in `path` is the one before it, or follows it by a declared transition.
-pub spec fn follows(transitions: Transitions, path: [Phase]) -> Bool {
-  every i in 1..path.size {
-    path[i - 1] == path[i] or transitions.allows(path[i - 1], path[i])
-  }
-}
-
-// Whatever transitions are proposed, a symbol that trades continuously at `first` and uncrosses at
-// `last` was halted or in pre-open in between.
-pub proof fn no_uncross_without_a_call(
-  transitions: Transitions,
-  path: [Phase],
-  first: Int,
-  last: Int,
-) {
-  require follows(transitions, path)
-  require 0 <= first <= last < path.size and path[first] == :continuous
-  claim if path[last] == :uncross {
-    any i in first..last { path[i] is :halt | :pre_open }
-  }
-
-  // The prover can do without this step, which is here to say why the claim holds.
-  stays_out_of_the_uncross(transitions, path, first, last)
-}
-
-// Until it's halted or in pre-open, a symbol can only get as far as an imbalance period, and only
-// under rules that don't let that lead to the uncross.
-proof fn stays_out_of_the_uncross(transitions: Transitions, path: [Phase], first: Int, last: Int) {
-  require follows(transitions, path)
-  require 0 <= first <= last < path.size and path[first] == :continuous
-  claim path[last] == :continuous
-    or (path[last] == :imbalance and transitions.allows(:continuous, :imbalance))
-    or any i in first..last + 1 { path[i] is :halt | :pre_open }
-
-  if first < last { stays_out_of_the_uncross(transitions, path, first, last - 1) }
-}

@@ -11,6 +11,15 @@ expect Transitions.parse("halt>halt") fails :to_itself
 expect Transitions.parse("continuous>uncross") fails :shortcut
 expect Transitions.parse("imbalance>uncross continuous>imbalance") fails :shortcut
 
+test "either move of a mid-day imbalance period can be added to the standard transitions, or both" {
+  added = each(
+    "continuous>imbalance",
+    "imbalance>continuous",
+    "continuous>imbalance imbalance>continuous",
+  )
+  expect Transitions.parse("{standard_transitions} {added}").text().ends_with(added)
+}
+
 test "a list that isn't of transitions is refused" {
   expect Transitions.parse(
     each("", " ", "halt", "halt>", "halt>lunch", "halt>uncross>continuous")
@@ -33,7 +42,11 @@ fn reaches_uncross_without_a_call(moves: [Move]) -> Bool {
 
 test "a set of transitions is refused only if it has a way around the halt" (drawn: List<Move>) {
   moves = drawn.filter(move => move.from != move.to)
-  if reaches_uncross_without_a_call(moves) {
+
+  // If a call can lead to an imbalance period, the replay decides which periods may uncross.
+  has_called_period = moves.any(move => move.from is :halt | :pre_open and move.to == :imbalance)
+  unguarded = moves.filter(move => not (has_called_period and move.from == :imbalance))
+  if reaches_uncross_without_a_call(unguarded) {
     expect Transitions.of(moves) fails :shortcut
   } else {
     expect Transitions.of(moves).moves == moves

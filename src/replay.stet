@@ -19,7 +19,7 @@ pub type Action =
 pub data Message { line: Size, text: Text, action: Action }
 
 // Why a message was rejected and changed nothing.
-pub type Refusal = undeclared(Phase) | no_reference | duplicate_order | order_not_open
+pub type Refusal = undeclared(Phase) | no_call | no_reference | duplicate_order | order_not_open
 
 pub type Outcome = reference_set(Price) | moved | uncrossed(Verdict) | refused(Refusal)
 
@@ -88,6 +88,22 @@ pub fn replay(rules: Rules, messages: [Message]) -> Replayed uses nothing {
     invariant is_lawful_history(rules.transitions, events) and market.phase == phase_after(events)
     invariant every event in events { keeps_to_collar(rules, event) }
 
+    // A symbol needs a call for as long as it hasn't had one since it last traded continuously.
+    invariant if market.phase == :uncross { not market.needs_call }
+    invariant every trading in 0..events.size {
+      if events[trading].to == :continuous and not market.needs_call {
+        any between in trading..events.size { events[between].to is :halt | :pre_open }
+      }
+    }
+
+    invariant every trading in 0..events.size {
+      every later in trading..events.size {
+        if events[trading].to == :continuous and events[later].to == :uncross {
+          any between in trading..later { events[between].to is :halt | :pre_open }
+        }
+      }
+    }
+
     // A message brings at most one order, which bounds the book and every sum of shares.
     invariant market.book.arrivals <= done and is_covered(market)
 
@@ -97,18 +113,6 @@ pub fn replay(rules: Rules, messages: [Message]) -> Replayed uses nothing {
     spec steps = steps + [Step { message, before, outcome: found, after: market }]
     outcome = found else continue
     events.push(Event { line: message.line, text: message.text, from, to: market.phase, outcome })
-  }
-
-  // A lawful history is a path through the transitions, and none of those avoids the halt.
-  spec path = events.map(event => event.to)
-  prove every trading in 0..events.size {
-    every later in trading..events.size {
-      if events[trading].to == :continuous and events[later].to == :uncross {
-        any between in trading..later { events[between].to is :halt | :pre_open }
-      }
-    }
-  } by {
-    phases.no_uncross_without_a_call(rules.transitions, path, trading, later)
   }
 
   replayed = Replayed {
@@ -123,6 +127,9 @@ pub fn replay(rules: Rules, messages: [Message]) -> Replayed uses nothing {
 
 type Market {
   phase: Phase = :pre_open,
+
+  // Whether it has been in continuous trading since its last call, which is a halt or a pre-open.
+  needs_call: Bool = false,
   reference: Price? = none,
   book: Book = Book(),
   continuous_volume: Shares = 0,
@@ -162,10 +169,12 @@ fn Market.enter(edit self, rules: Rules, phase: Phase, print: Print?) -> Outcome
   if not rules.transitions.allows(@phase, phase) { return :refused(:undeclared(phase)) }
   if phase != :uncross {
     @phase = phase
+    if phase != :imbalance { @needs_call = phase == :continuous }
     @trade_if_continuous()
     return :moved
   }
 
+  if @needs_call { return :refused(:no_call) }
   reference = @reference else return :refused(:no_reference)
   verdict = verdicts.judge(@book.depth(), Collar { reference, width: rules.collar }, print)
   @book.execute(verdict.chosen.volume())
@@ -214,7 +223,13 @@ spec fn is_run(rules: Rules, messages: [Message], steps: [Step]) -> Bool {
 
 spec fn market_after(steps: [Step]) -> Market {
   if steps.size == 0 {
-    Market { phase: :pre_open, reference: none, book: Book(), continuous_volume: 0 }
+    Market {
+      phase: :pre_open,
+      needs_call: false,
+      reference: none,
+      book: Book(),
+      continuous_volume: 0,
+    }
   } else {
     steps[steps.size - 1].after
   }
@@ -242,6 +257,7 @@ spec fn refusal_of(rules: Rules, market: Market, action: Action) -> Refusal? {
     :place(order) if market.book.is_open(order.id) => :duplicate_order
     :cancel(id, _) if not market.book.is_open(id) => :order_not_open
     :enter(phase, _) if not rules.transitions.allows(market.phase, phase) => :undeclared(phase)
+    :enter(:uncross, _) if market.needs_call => :no_call
     :enter(:uncross, _) if market.reference is none => :no_reference
     else => none
   }
@@ -284,7 +300,10 @@ spec fn is_step(
         auction.volume_at(before.book.open_interest(), verdict.chosen.price),
       )
       and identical(after, Market { ..before, phase: :uncross, book: after.book })
-    :enter(phase, _) => outcome is some(:moved) and is_settled(Market { ..before, phase }, after)
+    :enter(phase, _) => {
+      needs_call = phase == :continuous or (phase == :imbalance and before.needs_call)
+      outcome is some(:moved) and is_settled(Market { ..before, phase, needs_call }, after)
+    }
   }
 }
 
@@ -292,6 +311,7 @@ spec fn is_step(
 spec fn is_settled(before: Market, after: Market) -> Bool {
   if before.phase != :continuous { return identical(after, before) }
   after.phase == before.phase
+    and after.needs_call == before.needs_call
     and after.reference == before.reference
     and book.is_traded(before.book, after.book, after.continuous_volume - before.continuous_volume)
 }

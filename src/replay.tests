@@ -215,5 +215,72 @@ test "the random sessions make every possible transition, and break every rule" 
   }
 
   // Of the 20 moves between two states, only continuous>uncross can never be declared.
-  expect moves.size == 19 and broken.size == 10
+  expect moves.size == 19 and broken.size == 11
+}
+
+// ## An imbalance period in the middle of the day
+
+const mid_day_moves: List<Move> = [
+  Move { from: :continuous, to: :imbalance },
+  Move { from: :imbalance, to: :continuous },
+]
+
+fn wider_rules() -> Rules {
+  moves = standard_rules().transitions.moves + mid_day_moves
+  Rules { ..standard_rules(), transitions: Transitions.of(moves) }
+}
+
+// Opens a symbol, and interrupts its continuous trading on line 4.
+fn run_from_mid_day(actions: [Action]) -> Replayed {
+  opening = [Action.set_reference(100), go(:uncross), go(:continuous), go(:imbalance)]
+  replay(wider_rules(), numbered(opening + actions))
+}
+
+test "a mid-day period can't end in an uncross, and its orders wait for continuous trading" {
+  held = [buy("a", 101, 10), sell("b", 99, 10), go(:uncross), go(:uncross)]
+  stuck = run_from_mid_day(held)
+  expect stuck.events[4..].all(event => event.outcome == :refused(:no_call))
+  expect stuck.rejected_lines() == [7, 8] and stuck.last_phase == :imbalance
+  expect stuck.crosses().size == 1 and stuck.continuous_volume == 0
+  expect run_from_mid_day(held + [go(:continuous)]).continuous_volume == 10
+}
+
+test "a halt allows the uncross only until trading resumes, and a rejected pre-open never does" {
+  resumed = [go(:halt), go(:imbalance), go(:continuous), go(:imbalance), go(:uncross)]
+  expect run_from_mid_day(resumed).rejected_lines() == [9]
+  expect run_from_mid_day([go(:pre_open), go(:uncross)]).rejected_lines() == [5, 6]
+}
+
+test "held orders fill by price and then by arrival, with market orders first" {
+  bids = [buy("low", 100, 1), buy("early", 101, 1), buy("late", 101, 1), buy("market", none, 1)]
+  filled = each(1..4)
+  cancels = ["market", "early", "late", "low"].map(id => Action.cancel(id, none))
+  day = run_from_mid_day(bids + [sell("s", 100, filled), go(:continuous)] + cancels)
+  expect day.continuous_volume == filled
+  expect day.rejected_lines() == List.filled_by(filled, i => 11 + i)
+}
+
+test "a symbol may have more mid-day periods than uncrosses" {
+  period = [buy("a", 100, 2), sell("b", 100, 2), go(:continuous), go(:imbalance)]
+  day = run_from_mid_day(List.filled_by(4_000, i => period[i % 4]))
+  expect day.rejected_lines() == [] and day.continuous_volume == 2_000
+}
+
+test "a replay agrees with the slow model, under the wider transitions" (
+  seed: u64,
+  collar: BasisPoints,
+) {
+  _ = checked_replay(Rules { ..wider_rules(), collar }, seed)
+}
+
+test "the mid-day moves change nothing for a symbol that never tries one" (seed: u64) {
+  var rng = random.new(seed), market = Market {}, actions = List<Action>()
+  for _ in 0..200 {
+    action = random_action(edit rng)
+    if action is :enter(to, _) and mid_day_moves.has(Move { from: market.phase, to }) { continue }
+    _ = market.apply(standard_rules(), action)
+    actions.push(action)
+  }
+
+  expect replay(wider_rules(), numbered(actions)) == run(actions)
 }

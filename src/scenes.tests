@@ -1,6 +1,7 @@
 // What the tests of the whole server share.
 import multipart
 import server/scenarios { Reply, TestClient, anonymous, as_user, becomes_true }
+import ./phases
 
 pub const header = "symbol,type,order,price,quantity\n"
 
@@ -45,6 +46,12 @@ pub fn submit(
 pub fn session_of(count: Int) -> Text {
   header + List.filled_by(count, i => "S{i},halt,,,\nS{i},continuous,,,\n").join("")
 }
+
+// The standard transitions, with both moves of a mid-day imbalance period.
+pub const wider_set = phases.standard_transitions + " continuous>imbalance imbalance>continuous"
+
+// Lines 2 to 5 of a session, separated by spaces, which end as such a period begins.
+pub const until_mid_day = "A,reference,,10.00, A,uncross,,,0 A,continuous,,, A,imbalance,,,"
 
 // Waits until every symbol has been replayed, and returns the results page.
 pub fn finished_page(client: TestClient, path: Str) -> Text {

@@ -15,6 +15,7 @@ pub data Model {
   moves: List<Move>,
   collar: BasisPoints,
   phase: Phase = :pre_open,
+  earlier_phases: List<Phase> = [],
   reference: Price? = none,
   orders: List<Open> = [],
   continuous_volume: Int = 0,
@@ -46,16 +47,25 @@ pub fn Model.apply(edit self, action: Action) -> Outcome? {
       if not @moves.has(Move { from: @phase, to: phase }) { return :refused(:undeclared(phase)) }
       outcome = :moved
       if phase == :uncross {
+        if @would_skip_the_halt() { return :refused(:no_call) }
         reference = @reference else return :refused(:no_reference)
         outcome = :uncrossed(@uncross(reference, print))
       }
 
+      @earlier_phases.push(@phase)
       @phase = phase
     }
   }
 
   if @phase == :continuous { @trade() }
   outcome
+}
+
+// Looks back for continuous trading that no halt or pre-open has followed.
+fn Model.would_skip_the_halt(self) -> Bool {
+  path = @earlier_phases + [@phase]
+  traded = path.find_last_where(phase => phase == :continuous) else return false
+  not path[traded..].has(:halt) and not path[traded..].has(:pre_open)
 }
 
 fn Open.trades_at(self, price: Int) -> Bool {
