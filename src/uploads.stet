@@ -50,6 +50,8 @@ pub fn Proposal.inputs(self) -> Html {
     <label>Tick size <input name="tick" value="{@tick}" required></label>
     <label>Allowed transitions
       <textarea name="transitions" rows="6" cols="60" required>{@transitions}</textarea></label>
+    <p>For an imbalance period in the middle of the day, add <code>continuous&gt;imbalance</code> and
+      <code>imbalance&gt;continuous</code>.</p>
     """
 }
 
