@@ -160,6 +160,15 @@ test "rows go by symbol in byte order and then by line, and a symbol is written 
   })
 }
 
+test "a symbol that looks like a formula is written exactly too" with scenarios {
+  scenarios.run(main.main, () => {
+    ann = sign_up("ann")
+    review = submit(ann, session_with("=1+1,halt,,,"))
+    expect exported(ann, rerun(ann, review, "transitions=uncross>continuous"))
+      == ["=1+1,2,,,,,,Only declared transitions are allowed,"]
+  })
+}
+
 test "the export is refused until both reviews have finished" with scenarios {
   scenarios.run(main.main, () => {
     ann = sign_up("ann")
