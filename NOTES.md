@@ -83,8 +83,8 @@
 - If an unfinished results page or comparison is refused its event stream, it reads itself again every
   half second. It does the same while its reads fail, or something other than the server answers them.
 - `DELETE /me` removes a reviewer, with all of their reviews.
-- A rerun has an upload's refusals and limits. It keeps its own copy of the file, which counts toward the
-  1 GiB. A field that's blank, unknown, sent twice or sent as a file is refused.
+- A rerun has an upload's refusals and limits. Its file counts toward the 1 GiB again, as an upload's
+  would. A field that's blank, unknown, sent twice or sent as a file is refused.
 - A review that's too old to be rerun gets its 409 even if no rule changes, but bad rules get their 400
   first.
 - Two of a reviewer's reruns are read and saved at a time, and any others wait for them.

@@ -50,6 +50,17 @@ pub fn Viewer.review(self, state: State, id: Str) -> Review {
   @own(stored)
 }
 
+// Returns none if the review is too old to have a copy of its file, or doesn't exist.
+pub fn Viewer.file_copy(self, state: State, id: Str) -> List<u8>? {
+  var file = List<u8>()
+  for row in state.copies.all().under((@reviewer(), id)) {
+    stored = row.value()
+    file.extend(@own(stored))
+  }
+
+  if file.is_empty() { none } else { file }
+}
+
 // Returns each of the viewer's reviews, with its id.
 pub fn Viewer.reviews(self, state: State) -> List<(Text, Review)> {
   state.reviews.all().under(@reviewer()).to_list().map((((_, id), stored)) => (id, @own(stored)))

@@ -3,7 +3,6 @@ import error
 import markup
 import multipart
 import url
-import server/blobs
 import server/http { Request, Response, SignedIn }
 import server/slots
 import server/verbs { Verbs }
@@ -48,13 +47,15 @@ fn start_rerun(caller: SignedIn<Text>, request: Request, id: Str, body: http.Bod
 
 // Returns the id of the review that has the new rules.
 fn save_rerun(caller: SignedIn<Text>, request: Request, id: Str, body: [u8]) -> Text {
-  review = database.read(request, state => access.viewer_for(caller).review(state, id))
+  (review, kept) = database.read(request, state => {
+    viewer = access.viewer_for(caller)
+    (viewer.review(state, id), viewer.file_copy(state, id))
+  })
+
   (tick, rules) = rules_of(review).changed_by(fields_in(request, body)).checked()
-  file = file_of(review) catch e {
-    // If the review has just been deleted with its file, this fails with a 404 instead.
-    _ = database.read(request, state => access.viewer_for(caller).review(state, id))
-    fail e
-  }
+  file = kept else fail error.conflict(
+    "An earlier version saved this review, so it can't be rerun. Upload its file under the new rules."
+  )
 
   uploads.save_review(caller, request, review.name, file, tick, rules)
 }
@@ -79,13 +80,4 @@ fn fields_in(request: Request, body: [u8]) -> List<(Text, Text)> {
   )
 
   fields
-}
-
-// `grade notes` says that server/blobs isn't part of this kit. But server/attachments, which keeps
-// its files there, has no call of its own that reads one back, and keeps their paths private.
-fn file_of(review: Review) -> List<u8> {
-  var file = List<u8>()
-  blob = review.file.blob
-  blobs.read(database.upload_folder(), blob, 0, blob.size, chunk => file.extend(chunk))
-  file
 }

@@ -66,6 +66,21 @@ test "a rerun is an upload of the same file and name, under the rules that it ch
   })
 }
 
+test "a long file is rerun byte for byte, after a restart and from a rerun too" with scenarios {
+  scenarios.run(main.main, () => {
+    ann = sign_up("ann")
+    lines = List.filled_by(300, i => "A,cancel,{"é".repeat(300)}{i},,\r\n")
+    session = scenes.header + lines.join("")
+    var review = submit(ann, session)
+    for collar in 1..=2 {
+      kill()
+      start([])
+      review = reviews_in(rerun(ann, review, "collar={collar}")).1
+      expect ann.get("{review}/session").body == session
+    }
+  })
+}
+
 test "a rerun with no fields adds no review, and compares the review with itself" with scenarios {
   scenarios.run(main.main, () => {
     ann = sign_up("ann")

@@ -12,7 +12,9 @@ import ./uploads
 pub fn add_routes(edit router: http.Router<Text>) {
   router.read("GET /reviews", list)
   router.stream("GET /reviews/:id/session", download)
-  router.write("POST /reviews/:id/delete", delete)
+
+  // The rules read every row that's removed, including the file's copy.
+  router.with(http.Options { cpu: 5s }, group => group.write("POST /reviews/:id/delete", delete))
 }
 
 fn list(caller: SignedIn<Text>, request: Request) -> Response {

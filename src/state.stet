@@ -33,8 +33,17 @@ pub type ReviewKey = (Text, Text)
 pub type SymbolKey = (Text, Text, Text)
 pub type PageKey = (Text, Text, Text, Int)
 
+// A review's key, and which piece of its file this is. The store holds up everything else while it
+// writes a large row.
+pub type PieceKey = (Text, Text, Int)
+const piece_bytes = 65_536
+
 pub type State {
   pub reviews: Table<ReviewKey, Private<Review>> = Table(),
+
+  // A copy of each review's file, for its reruns, since an attachment can only be sent to a client.
+  // The reviews that earlier versions saved have none.
+  pub copies: Table<PieceKey, Private<List<u8>>, OnDisk> = Table(),
 
   // The messages of each symbol that hasn't been replayed yet.
   pub waiting: Table<SymbolKey, Private<Excerpt>, OnDisk> = Table(),
@@ -60,6 +69,14 @@ pub fn State.add_symbols(edit self, reviewer: Str, id: Str, session: Session) {
   }
 }
 
+pub fn State.add_copy(edit self, reviewer: Str, id: Str, file: [u8]) {
+  var number = 0
+  for piece in file.chunks(piece_bytes) {
+    @copies.insert((reviewer, id, number), Private(reviewer, copy piece))
+    number += 1
+  }
+}
+
 pub fn State.add_timeline(edit self, key: SymbolKey, pages: [List<Event>]) {
   claim has_added_pages(old self, self, key, pages.size)
 
@@ -73,8 +90,9 @@ pub fn State.add_timeline(edit self, key: SymbolKey, pages: [List<Event>]) {
 
 pub fn State.remove_review(edit self, key: ReviewKey) {
   // A new table won't compile until it's listed here.
-  State { reviews: _, waiting: _, summaries: _, timelines: _ } = self
+  State { reviews: _, copies: _, waiting: _, summaries: _, timelines: _ } = self
   @reviews.remove(key)
+  _ = @copies.remove_range(:under(key))
   _ = @waiting.remove_range(:under(key))
   _ = @summaries.remove_range(:under(key))
   _ = @timelines.remove_range(:under(key))
@@ -97,10 +115,11 @@ pub State is saved_state.Stored {
   // saved.
   fn rules(before: State, after: State, edit tx: Tx) {
     // A new table won't compile until it's listed here.
-    State { reviews, waiting, summaries, timelines } = after
+    State { reviews, copies, waiting, summaries, timelines } = after
     user = tx.user_id
 
     only_own = reviews.all_changes(before.reviews, (key, _, row) => is_own(user, key.0, row))
+      and copies.all_changes(before.copies, (key, _, row) => is_own(user, key.0, row))
       and waiting.all_changes(before.waiting, (key, _, row) => is_own(user, key.0, row))
       and summaries.all_changes(before.summaries, (key, _, row) => is_own(user, key.0, row))
       and timelines.all_changes(before.timelines, (key, _, row) => is_own(user, key.0, row))
@@ -138,6 +157,10 @@ pub State is saved_state.Stored {
     kept_reports =
       tx.keeps_rule("a report is saved whole, and never changes", keeps_reports(before, after))
     proved require kept_reports
+
+    kept_copies =
+      tx.keeps_rule("a file's copy comes and goes with its review", keeps_copies(before, after))
+    proved require kept_copies
   }
 }
 
@@ -211,6 +234,17 @@ fn keeps_reports(before: State, after: State) -> Bool {
     })
 }
 
+// A copy is saved in the change that adds its review, and then stays as it is until that's deleted.
+fn keeps_copies(before: State, after: State) -> Bool {
+  after.reviews.all_changes(before.reviews, (key, old_row, new_row) => {
+    (old_row is not none and new_row is not none)
+      or (after.copies.count_under(key) > 0) == (new_row is not none)
+  })
+    and after.copies.all_changes(before.copies, ((reviewer, id, _), _, _) => {
+      after.reviews.has((reviewer, id)) != before.reviews.has((reviewer, id))
+    })
+}
+
 fn State.is_reported(self, key: SymbolKey) -> Bool {
   @summaries.get(key) is some(row) and summary_in(row) is not none
 }
@@ -239,6 +273,7 @@ fn counts_in(row: Private<Review>?) -> Counts {
 // Whether the only change is that the review has `count` more symbols, which are waiting.
 spec fn has_added(before: State, after: State, reviewer: Str, id: Str, count: Int) -> Bool {
   identical(after.reviews, before.reviews)
+    and identical(after.copies, before.copies)
     and identical(after.timelines, before.timelines)
     and after.waiting.count_in(:under((reviewer, id)))
       == before.waiting.count_in(:under((reviewer, id))) + count

@@ -4,6 +4,7 @@
 import ./phases { Transitions }
 
 const review: ReviewKey = ("ann", "0")
+const piece: PieceKey = ("ann", "0", 0)
 const reported: SymbolKey = ("ann", "0", "ACME")
 const unreported: SymbolKey = ("ann", "0", "BOLT")
 
@@ -49,6 +50,7 @@ fn summary_with(rejection_count: Size) -> Summary? {
 // ACME has been reported with three rejections, and BOLT is waiting.
 fn add_review(edit state: State, owner: Str, id: Str) {
   state.reviews.put((owner, id), Private(owner, a_review(2, 1, 3)))
+  state.add_copy(owner, id, "file")
   state.summaries.put((owner, id, "ACME"), Private(owner, summary_with(3)))
   state.timelines.put((owner, id, "ACME", 1), Private(owner, []))
   state.waiting.put((owner, id, "BOLT"), Private(owner, Excerpt { text: "" }))
@@ -80,6 +82,7 @@ test "a review can be added, finished and deleted" {
 test "a reviewer can change only their own rows" {
   rule = "a reviewer can change only their own rows"
   expect broken_rule("bo", state => state.reviews.remove(review)) == rule
+  expect broken_rule("bo", state => state.copies.remove(piece)) == rule
   expect broken_rule("bo", state => state.waiting.remove(unreported)) == rule
   expect broken_rule("bo", state => state.summaries.remove(reported)) == rule
   expect broken_rule("bo", state => state.timelines.remove(("ann", "0", "ACME", 1))) == rule
@@ -157,11 +160,39 @@ test "a report is saved whole, and never changes" {
   }) == rule
 }
 
+test "a file's copy comes and goes with its review" {
+  rule = "a file's copy comes and goes with its review"
+  other = Private("ann", copy "other".bytes)
+  expect broken_rule("ann", state => state.copies.remove(piece)) == rule
+  expect broken_rule("ann", state => state.copies.put(piece, other)) == rule
+  expect broken_rule("ann", state => state.copies.put(("ann", "none", 0), other)) == rule
+  expect broken_rule("ann", state => {
+    add_review(edit state, "ann", "new")
+    state.copies.remove(("ann", "new", 0))
+  }) == rule
+
+  expect broken_rule("ann", state => {
+    state.remove_review(review)
+    state.copies.put(piece, other)
+  }) == rule
+}
+
+test "a review that has no copy of its file can still be finished and deleted" {
+  var before = State {}, tx = saved_state.fake_tx("ann", Moment.epoch())
+  add_review(edit before, "ann", "0")
+  before.copies.remove(piece)
+  var after = copy before
+  if each(true, false) { finish_review(edit after) } else { after.remove_review(review) }
+  saved_state.run_rules(before, after, edit tx)
+  expect tx.broken_rule is none
+}
+
 test "a removed member's reviews are deleted, and nobody else's are" {
   var state = State {}, tx = saved_state.fake_tx("ann", Moment.epoch())
   for (owner, id) in [("ann", "0"), ("ann", "1"), ("bo", "0")] { add_review(edit state, owner, id) }
   while state.remove_next_review(edit tx, "ann") {}
   expect state.reviews.all().keys() == [("bo", "0")]
+  expect state.copies.all().keys() == [("bo", "0", 0)]
   expect state.waiting.all().keys() == [("bo", "0", "BOLT")]
   expect state.summaries.size() == 2 and state.timelines.size() == 1
 }

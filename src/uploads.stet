@@ -93,7 +93,7 @@ pub fn save_review(
         symbol_count: session.size,
       }
 
-      add_review(edit state, edit tx, review, session)
+      add_review(edit state, edit tx, review, file, session)
     },
   ) catch error.Error { code: "over_quota", .. } {
     fail error.forbidden(
@@ -151,12 +151,19 @@ pub fn Proposal.checked(self) -> (Tick, Rules) {
 fn read_collar(text: Str) -> BasisPoints? { BasisPoints.of(try text.to_int()) }
 
 // Returns the review's id. If the reviewer already has this upload, nothing is added.
-fn add_review(edit state: State, edit tx: Tx, take review: Review, session: Session) -> Text {
+fn add_review(
+  edit state: State,
+  edit tx: Tx,
+  take review: Review,
+  file: [u8],
+  session: Session,
+) -> Text {
   reviewer = copy access.writer_for(tx).reviewer()
   id = review_id(reviewer, review)
   if state.reviews.has((reviewer, id)) { return id }
 
   state.reviews.insert((reviewer, id), Private(reviewer, review))
+  state.add_copy(reviewer, id, file)
   state.add_symbols(reviewer, id, session)
   workers.start_review(edit tx, reviewer, id)
   id

@@ -9,6 +9,10 @@ import time
 HEADER = "symbol,type,order,price,quantity\n"
 MAX_MESSAGES = 500_000
 MAX_BYTES = 20_000_000
+FORM = {"content-type": "application/x-www-form-urlencoded"}
+WIDER_SET = """pre_open>imbalance pre_open>uncross pre_open>halt halt>imbalance halt>uncross halt>pre_open
+    imbalance>uncross imbalance>halt uncross>continuous uncross>halt continuous>halt continuous>pre_open
+    continuous>imbalance imbalance>continuous"""
 
 
 def start():
@@ -25,9 +29,8 @@ def call(method, path, body=None, headers={}):
 
 
 class Reviewer:
-    def __init__(self, name):
-        form = {"content-type": "application/x-www-form-urlencoded"}
-        reply, _ = call("POST", "/join", f"name={name}&password=a+long+password", form)
+    def __init__(self, name, route="/join"):
+        reply, _ = call("POST", route, f"name={name}&password=a+long+password", FORM)
         self.cookie = {"cookie": reply.getheader("set-cookie").split(";")[0]}
 
     def get(self, path):
