@@ -3,6 +3,7 @@
 import ./auction { BasisPoints, Collar, Price, Quantity, Shares, max_messages }
 import ./book { Book, Order }
 import ./phases { Phase, Transitions }
+import ./priority
 import ./verdicts { Print, Verdict }
 
 pub data Rules { transitions: Transitions, collar: BasisPoints }
@@ -50,6 +51,10 @@ spec fn is_lawful_history(transitions: Transitions, events: [Event]) -> Bool {
   }
 }
 
+spec fn has_path_around_the_halt(transitions: Transitions) -> Bool {
+  transitions.allows(:continuous, :imbalance) and transitions.allows(:imbalance, :uncross)
+}
+
 spec fn is_shown_if_a_move(message: Message, events: [Event]) -> Bool {
   if message.action is :enter(_, _) {
     any event in events { event.line == message.line and event.text == message.text }
@@ -73,6 +78,11 @@ pub fn replay(rules: Rules, messages: [Message]) -> Replayed uses nothing {
         any between in trading..later { result.events[between].to is :halt | :pre_open }
       }
     }
+  }
+
+  // The sets that were accepted before mid-day periods were allowed never meet that rejection.
+  claim if not has_path_around_the_halt(rules.transitions) {
+    every event in result.events { event.outcome is not :refused(:no_call) }
   }
 
   // No move or uncross goes unreported, and none of the prices is outside the proposed collar.
@@ -102,6 +112,14 @@ pub fn replay(rules: Rules, messages: [Message]) -> Replayed uses nothing {
           any between in trading..later { events[between].to is :halt | :pre_open }
         }
       }
+    }
+
+    invariant if not has_path_around_the_halt(rules.transitions) {
+      (every event in events { event.outcome is not :refused(:no_call) })
+        and if market.needs_call {
+          market.phase == :continuous
+            or (market.phase == :imbalance and rules.transitions.allows(:continuous, :imbalance))
+        }
     }
 
     // A message brings at most one order, which bounds the book and every sum of shares.
@@ -142,6 +160,19 @@ fn Market.apply(edit self, rules: Rules, action: Action) -> Outcome? {
   claim is_step(rules, old self, action, result, self)
   claim if action is not :enter(_, _) { @phase == old @phase } else { result is not none }
 
+  // No shares trade in an imbalance period, so only a cancel takes any out of the book.
+  claim if @phase == :imbalance {
+    @continuous_volume == old @continuous_volume
+      and if action is not :cancel(_, _) {
+        every side: book.Side {
+          priority.shares(@book.orders(side)) >= priority.shares((old @book).orders(side))
+        }
+      }
+  }
+
+  // Once continuous trading resumes, no bid meets an ask.
+  claim if @phase == :continuous and old @phase != :continuous { not is_crossed(@book) }
+
   match action {
     :set_reference(price) => {
       @reference = price
@@ -165,6 +196,7 @@ fn Market.enter(edit self, rules: Rules, phase: Phase, print: Print?) -> Outcome
   proved require is_covered(self)
   claim @book.arrivals == old @book.arrivals and is_covered(self)
   claim is_step(rules, old self, :enter(phase, print), result, self)
+  claim if @phase == :continuous and old @phase != :continuous { not is_crossed(@book) }
 
   if not rules.transitions.allows(@phase, phase) { return :refused(:undeclared(phase)) }
   if phase != :uncross {
@@ -186,8 +218,15 @@ fn Market.trade_if_continuous(edit self) {
   proved require is_covered(self)
   claim @book.arrivals == old @book.arrivals and is_covered(self)
   claim is_settled(old self, self)
+  claim if @phase == :continuous { not is_crossed(@book) }
 
   if @phase == :continuous { @continuous_volume += @book.trade() }
+}
+
+spec fn is_crossed(open: Book) -> Bool {
+  any bid in open.orders(:buy) {
+    any ask in open.orders(:sell) { bid.interest.limit >= ask.interest.limit }
+  }
 }
 
 // Whether the orders that have arrived could account for all that has traded and is still bid.
@@ -314,4 +353,33 @@ spec fn is_settled(before: Market, after: Market) -> Bool {
     and after.needs_call == before.needs_call
     and after.reference == before.reference
     and book.is_traded(before.book, after.book, after.continuous_volume - before.continuous_volume)
+}
+
+// ## What the mid-day transitions leave alone
+
+spec fn is_mid_day_move(from: Phase, to: Phase) -> Bool {
+  (from, to) is (:continuous, :imbalance) | (:imbalance, :continuous)
+}
+
+// Adding either of them makes no difference to what a message may do, unless it tries one.
+pub proof fn mid_day_moves_change_nothing_else(
+  rules: Rules,
+  wider: Rules,
+  messages: [Message],
+  run: Run,
+  replayed: Replayed,
+) {
+  require wider.collar == rules.collar
+  require every from: Phase {
+    every to: Phase {
+      is_mid_day_move(from, to)
+        or wider.transitions.allows(from, to) == rules.transitions.allows(from, to)
+    }
+  }
+
+  require every step in run.steps {
+    if step.message.action is :enter(to, _) { not is_mid_day_move(step.before.phase, to) }
+  }
+
+  claim is_reported(wider, messages, run, replayed) == is_reported(rules, messages, run, replayed)
 }

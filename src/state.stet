@@ -70,8 +70,15 @@ pub fn State.add_symbols(edit self, reviewer: Str, id: Str, session: Session) {
 }
 
 pub fn State.add_copy(edit self, reviewer: Str, id: Str, file: [u8]) {
-  var number = 0
+  require not file.is_empty()
+  claim has_added_pieces(old self, self, reviewer, id)
+    and @copies.count_in(:under((reviewer, id))) > 0
+
+  var number: Size = 0
   for piece in file.chunks(piece_bytes) {
+    invariant has_added_pieces(old self, self, reviewer, id)
+    invariant @copies.count_in(:under((reviewer, id))) > 0 or _rest.remaining().size > 0
+
     @copies.insert((reviewer, id, number), Private(reviewer, copy piece))
     number += 1
   }
@@ -291,6 +298,13 @@ spec fn has_added(before: State, after: State, reviewer: Str, id: Str, count: In
           and row.owner == reviewer
           and summary_in(row) is none)
     }
+}
+
+spec fn has_added_pieces(before: State, after: State, reviewer: Str, id: Str) -> Bool {
+  identical(after, State { ..before, copies: after.copies }) and every key: PieceKey {
+    identical(after.copies.row(key), before.copies.row(key))
+      or (key.0 == reviewer and key.1 == id and after.copies.row(key)?.owner == reviewer)
+  }
 }
 
 spec fn has_added_pages(before: State, after: State, symbol: SymbolKey, count: Int) -> Bool {
