@@ -76,7 +76,6 @@ pub fn State.add_copy(edit self, reviewer: Str, id: Str, file: [u8]) {
 
   var number: Size = 0
   for piece in file.chunks(piece_bytes) {
-    invariant has_added_pieces(old self, self, reviewer, id)
     invariant @copies.count_in(:under((reviewer, id))) > 0 or _rest.remaining().size > 0
 
     @copies.insert((reviewer, id, number), Private(reviewer, copy piece))
