@@ -49,8 +49,9 @@ def refused_rows(lines):
 
 
 def try_most_symbols(ann, bo):
+    """Each symbol is saved with the header, so the longest makes the largest change to the store."""
     lines = halts(5_000)
-    before = ann.upload(full_size(lines))
+    before = ann.upload(full_size(lines, column="x" * (1_000 - len(HEADER))))
     after, comparison = timed("rerun", lambda: rerun(ann, before, ALL_REFUSED))
     assert call("GET", comparison + "/csv", headers=ann.cookie)[0].status == 409
     for review in [before, after]:

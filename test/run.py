@@ -71,10 +71,10 @@ class Reviewer:
         assert call("POST", review + "/delete", "", self.cookie)[0].status == 303
 
 
-def full_size(lines):
+def full_size(lines, column="note"):
     """Makes a session of as many messages and bytes as are allowed, by padding an unread column."""
     assert len(lines) == MAX_MESSAGES
-    header = HEADER.replace("\n", ",note\n")
+    header = HEADER.replace("\n", f",{column}\n")
     each, extra = divmod(MAX_BYTES - len(header) - sum(len(line) + 2 for line in lines), len(lines))
     assert each >= 0
     return header + "".join(f"{line},{'x' * (each + (i < extra))}\n" for i, line in enumerate(lines))
@@ -117,6 +117,13 @@ def most_cancels():
     return ["A,reference,,10,", f"A,sell,s,10,{10**12}"] + bids + cancels + ["A,halt,,,", "A,uncross,,,0"]
 
 
+def most_periods():
+    """Over a deep book, one share matches at the end of each of 100,000 mid-day imbalance periods."""
+    period = ["A,imbalance,,,", "A,sell,s,,1", "A,continuous,,,"] * 100_000
+    bids = [f"A,buy,{i},{i + 1},1" for i in range(MAX_MESSAGES - len(period) - 3)]
+    return ["A,reference,,10,", "A,uncross,,,0", "A,continuous,,,"] + bids + period
+
+
 def most_symbols():
     day = ["reference,,10,"] + ["uncross,,11,", "halt,,,"] * 49 + ["uncross,,11,"]
     return [f"S{symbol},{message}" for symbol in range(5_000) for message in day]
@@ -129,6 +136,7 @@ def try_largest_sessions(ann):
         (most_rejections, {}, "with 500,000 rejections", "A&page=1000"),
         (most_shares, {}, "1 of 1 symbol replayed", "A&page=1"),
         (most_cancels, {}, "At 10.00, 249998 would buy", "A&page=1"),
+        (most_periods, {"transitions": WIDER_SET}, "<td>100000<td>0</tr>", "A&page=401"),
         (most_symbols, {}, "with 250,000 rejections", "S4999&page=1"),
     ]:
         session = full_size(make())
