@@ -64,3 +64,45 @@ README.md or NOTES.md allows each of these, but each could mislead or hold up a 
   name, and the data of two earlier versions.
 
 There's no browser here, so I ran the live pages only through test/live.sh, which passes.
+
+## 2027-01-07, a second review, of commit 81a1333
+No new bug. The code is as it was above, so that bug and those five questions are still open.
+
+### For the owner to decide
+README.md or NOTES.md allows each of these.
+1. **The standard set also lets shares trade far outside the collar, with no rejection.** `A,reference,,10.00,`
+   `A,buy,b,20.00,100` `A,sell,s,20.00,100` `A,uncross,,,0` `A,continuous,,,` is reported as "0 at 10.00", with
+   a continuous volume of 100. Nothing says that those shares traded at twice the reference. Forbidding the
+   skipped auction in the first review's question 1 wouldn't change this.
+2. **On a server with little memory, an accepted upload can wait for good, and its page doesn't say why.**
+   With `STET_MEMORY=256M`, the header and 500,000 lines of `A,continuous,,,` (8 MB) are accepted. The page
+   still said "waiting" after 140 s, while the log showed each try running out of memory. It was stuck at
+   320M too, and finished at 384M. Another reviewer's uploads still finished, and a restart with more memory
+   gave the whole report. README.md excepts running out of memory, but doesn't say how much is enough. At
+   512M some 20 MB uploads were refused, and at 1G none of mine was, sent one at a time.
+3. **A price that's off the tick stops the whole review, and isn't listed as a rejection.** One print of
+   `A,uncross,,10.005,100` gets a 400, so no symbol is replayed. For the same reason, a coarser tick can
+   seldom be tried on a real session: rerunning example.csv with `tick=0.25` gets a 400 for line 4.
+4. **The same transitions in another order make a second review.** Uploading example.csv with
+   `pre_open>halt halt>uncross`, and again with `halt>uncross pre_open>halt`, uses two of the 100 reviews,
+   though their comparison says "The rules are the same." NOTES.md says that the same file, name and rules
+   lead to one review, and README.md that uploads which differ in any way get two.
+
+### What I tried, on the built server
+- 12,000 files with stray quotes, CRs, BOMs and control characters. Each of the 2,497 that were accepted
+  finished, with the symbols and counts of messages that Python's csv module finds. The rest got a 400.
+- Nine more shapes of large file, such as 20 million blank lines, 965 columns, and lines that grow fivefold
+  as HTML. Each was uploaded, rerun, compared and exported.
+- A small upload beside 40 of the largest results pages, comparisons, exports or downloads at once (0.2 s at
+  worst), beside 15 large deletes or a reviewer leaving (1 s), and beside three reviewers' slowest symbols
+  (0.6 s, or 1.7 s while they were being uploaded).
+- Ten callers uploading, rerunning, deleting, downloading and exporting the same two reviews for 45 s. Every
+  download and export that got a 200 was exact, the reports ended as they began, and no file was left over.
+- Each file of the data cut short, changed by one bit or removed. The server refused to start, a download
+  failed, or the seven replies that I read were unchanged. Also the data through a link, a second server on
+  it, and writes that fail during a replay, which then finished.
+- Memory limits from 256M to 2G, with up to three reviewers' largest symbols running.
+- The rerun form sent back as it's shown, for nine ticks. Extreme page and line numbers, idempotency keys,
+  105 event streams, logging out with one open, and leaving during uploads.
+
+I used no browser.
