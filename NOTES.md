@@ -1,9 +1,7 @@
 # Notes
 
 ## Open questions
-- Should `imbalance>continuous` only end a period that interrupted continuous trading? For now it ends
-  any, as it always has. So it also lets a symbol open, or reopen after a halt, with no uncross, and what
-  matches then isn't held to the collar.
+None.
 
 ## What must always hold
 1. A symbol only moves along the declared transitions.
@@ -40,6 +38,8 @@
 - An uncross in an imbalance period that interrupted continuous trading is rejected, even though
   `imbalance>uncross` is declared, and the symbol stays in the period. That rule comes after the declared
   transitions, and before the need for a reference price.
+- `imbalance>continuous` ends any imbalance period, since the reviewer declared that move. So it also lets
+  a symbol open, or reopen after a halt, with no uncross.
 - Only a `reference` message moves the reference price. Trades don't.
 - An uncross with no reference price is rejected, and doesn't move the symbol. So under the standard
   transitions, its move to continuous trading is rejected too.
