@@ -1,3 +1,4 @@
+import multipart
 import tasks
 import server/scenarios { TestClient, anonymous, day, kill, set_disk_fault, start, wait }
 import ./main
@@ -113,6 +114,27 @@ test "a rerun that's refused says why, and adds no review" with scenarios {
     expect send_form(ann, [:file("collar", "collar.txt", "", "200")], path).status() == 400
     expect ann.post(path, `{"collar":200}`).status() == 415
     expect review_count(ann) == 1
+  })
+}
+
+test "a rule in the address is refused, and the same rule in the form is used" with scenarios {
+  scenarios.run(main.main, () => {
+    ann = sign_up("ann")
+    review = submit(ann, scenes.example)
+    session: multipart.Part = :file("session", "monday.csv", "text/csv", scenes.example)
+    for refused in [
+      ann.call_with_bytes("POST", "{review}/rerun?collar=1000", []),
+      ann.post("{review}/rerun?collar=1000", "tick=0.01", :form),
+      ann.post("{review}/rerun?colar=1000", "", :form),
+      send_form(ann, [session], "/reviews?collar=1000"),
+    ] {
+      expect refused.status() == 400 and refused.contains("Send the rules in the form")
+    }
+
+    expect review_count(ann) == 1
+    page = finished_comparison(ann, rerun(ann, review, "collar=1000"))
+    expect rows_in(page, "Symbols that differ")
+      == ["BOLT | 1 | +100 | 10 | 09:30:00,BOLT,uncross,,54.00,100"]
   })
 }
 

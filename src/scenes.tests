@@ -4,6 +4,7 @@ import server/scenarios { Reply, TestClient, anonymous, as_user, becomes_true }
 import ./phases
 
 pub const header = "symbol,type,order,price,quantity\n"
+pub const example: Str = embed "../example.csv"
 
 pub fn sign_up(name: Str) -> TestClient {
   as_user(name).with_login(anonymous().post("/join", "name={name}&password={name}+password", :form))
