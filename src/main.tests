@@ -8,8 +8,8 @@ import server/scenarios {
   Reply, TestClient, anonymous, as_user, becomes_true, day, kill, set_disk_fault, start, wait,
 }
 import ./scenes {
-  finished_comparison, rerun, finished_page, header, log_in, send_form, session_of, sign_up, submit,
-  upload,
+  finished_comparison, rerun, reviews_in, finished_page, header, log_in, send_form, session_of,
+  sign_up, submit, upload,
 }
 
 fn with_server(scenario: fn()) { scenarios.run(main, scenario) }
@@ -195,8 +195,11 @@ test "transitions that are sent as a file are refused, and not replaced by the s
   })
 }
 
+type SentAs = text | file | query
+
 // None of these values is a default, so the results page shows it only if it was used.
-test "whatever is sent with a session is either used or refused" with scenarios {
+test "whatever is sent with an upload or a rerun is either used or refused" with scenarios {
+  set_time_limit(5m)
   with_server(() => {
     (field, value, shown) = each(
       ("collar", "123", "123 basis points"),
@@ -205,19 +208,29 @@ test "whatever is sent with a session is either used or refused" with scenarios 
       ("session", "{header}OTHER,halt,,,", "OTHER"),
     )
 
-    name = each(copy field, field.upper_ascii(), "{field}s", "{field}[]")
-    part: multipart.Part = if each(false, true) {
-      :file(name, "sent.txt", "", value)
-    } else {
-      :field(name, value)
+    (ann, is_rerun, sent_as) = (sign_up("ann"), each(false, true), each(SentAs.all))
+    var path = if is_rerun { "{submit(ann, session_of(1))}/rerun" } else { "/reviews" }
+    var parts = List<multipart.Part>()
+    session = session_of(1)
+    if not is_rerun {
+      parts.push(:file("session", "monday.csv", "text/csv", session))
     }
 
-    ann = sign_up("ann")
-    reply = send_form(ann, [:file("session", "monday.csv", "text/csv", session_of(1)), part])
-    if name == field and field != "session" and part is :field(_, _) {
-      expect finished_page(ann, reply.header("location")).contains(shown)
+    name = each(copy field, field.upper_ascii(), "{field}s", "{field}[]")
+    match sent_as {
+      :text => parts.push(:field(name, value))
+      :file => parts.push(:file(name, "sent.txt", "", value))
+      :query => path.add("?{name.percent_encode()}={value.percent_encode()}")
+    }
+
+    reply = send_form(ann, parts, path)
+    if name == field and field != "session" and sent_as is :text {
+      location = reply.header("location")
+      review = if is_rerun { reviews_in(location).1 } else { location }
+      expect finished_page(ann, review).contains(shown)
     } else {
-      expect reply.status() == 400 and not ann.get("/reviews").contains("monday.csv")
+      expect reply.status() == 400
+      expect ann.get("/reviews").body.count("monday.csv") == if is_rerun { 1 } else { 0 }
     }
   })
 }
