@@ -12,7 +12,7 @@ None.
 4. An uncross never matches more than either side offers at its price. It takes the same volume from
    each side, and only from orders whose limit allows that price.
 5. The same upload always gives the same report. An accepted upload gets all of it, under the rules that
-   were sent with it, even if the server crashes on the way.
+   were sent with it, even if the server crashes on the way. Every rule that's sent is used or refused.
 6. A large upload doesn't hold up a small one.
 7. Nobody sees or changes another reviewer's sessions or reports.
 8. Each symbol of a review is either waiting or reported, and the review's counts agree with its symbols'
@@ -71,6 +71,7 @@ None.
 - A line has at most 1,000 bytes. A symbol has 1 to 32 printable ASCII characters, and its case matters.
   A price is at most 10^12 ticks, and an order at most 10^12 shares.
 - An upload with any other field than the form's, or with a rule that's sent as a file, is refused.
+- An upload or a rerun whose address has any query field gets a 400, which says to send the rules in the form.
 - Uploading the same file again, with the same name and rules, leads to the review that's already there.
 - Anyone who can reach the server may join, and has reviews of their own. Nothing limits how many join,
   and each gets their own share of the workers and of the disk.

@@ -52,6 +52,7 @@ fn save_rerun(caller: SignedIn<Text>, request: Request, id: Str, body: [u8]) -> 
     (viewer.review(state, id), viewer.file_copy(state, id))
   })
 
+  uploads.refuse_query(request)
   (tick, rules) = rules_of(review).changed_by(fields_in(request, body)).checked()
   file = kept else fail error.conflict(
     "An earlier version saved this review, so it can't be rerun. Upload its file under the new rules."

@@ -134,7 +134,7 @@ test "a rule in the address is refused, and the same rule in the form is used" w
     expect review_count(ann) == 1
     page = finished_comparison(ann, rerun(ann, review, "collar=1000"))
     expect rows_in(page, "Symbols that differ")
-      == ["BOLT | 1 | +100 | 10 | 09:30:00,BOLT,uncross,,54.00,100"]
+      == ["BOLT | 1 | 0 | 10 | 09:30:00,BOLT,uncross,,54.00,100"]
   })
 }
 

@@ -4,6 +4,7 @@ import error
 import markup
 import multipart
 import sha256
+import url
 import server/attachments
 import server/http { Request, Response, SignedIn }
 import server/private_rows { Private }
@@ -56,6 +57,7 @@ pub fn Proposal.inputs(self) -> Html {
 }
 
 fn upload(caller: SignedIn<Text>, request: Request, form: multipart.Form) -> Response {
+  refuse_query(request)
   (tick, rules) = standard.changed_by(form.fields.all).checked()
   sent = form.file("session") else fail error.bad_request("Choose a session's file.")
   refuse_unread_parts(form)
@@ -100,6 +102,14 @@ pub fn save_review(
       "A reviewer can keep {max_stored_gib} GiB of files, so delete a review to make room."
     )
   }
+}
+
+// Otherwise a rule in the address would quietly be ignored.
+pub fn refuse_query(request: Request) {
+  error.check(
+    url.parse_query(request.target().cut('?').1 else "").is_empty(),
+    "The address takes no query. Send the rules in the form.",
+  )
 }
 
 // Otherwise a rule that's misspelled, or sent as a file, would quietly be replaced by its default.
