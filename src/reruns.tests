@@ -94,6 +94,21 @@ test "a rerun with no fields adds no review, and compares the review with itself
   })
 }
 
+test "the same transitions in another order lead to the same review" with scenarios {
+  scenarios.run(main.main, () => {
+    ann = sign_up("ann")
+    (first, second) = ("pre_open>halt halt>uncross", "halt>uncross pre_open>halt")
+    review = submit(ann, scenes.example, [("transitions", first)])
+    expect submit(ann, scenes.example, [("transitions", second)]) == review
+    expect rerun(ann, review, "transitions={second.percent_encode()}")
+      == comparison_of(review, review)
+    expect review_count(ann) == 1
+
+    expect submit(ann, scenes.example, [("transitions", "pre_open>halt")]) != review
+    expect submit(ann, scenes.example, [("transitions", first)], name: "friday.csv") != review
+  })
+}
+
 test "a rerun that's refused says why, and adds no review" with scenarios {
   scenarios.run(main.main, () => {
     ann = sign_up("ann")

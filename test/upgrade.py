@@ -1,8 +1,5 @@
 #!/usr/bin/env python3
-"""Starts the built server on data from before reviews kept a copy of their file.
-
-The build of commit 1030ef4 saved that data, in which Ann has uploaded SESSION under the standard rules.
-"""
+"""Starts the built server on data that earlier versions saved."""
 import os
 import re
 import shutil
@@ -20,11 +17,12 @@ A,sell,s1,10.00,100
 A,cancel,b1,,40
 A,continuous,,,
 """
+HERE = os.path.dirname(__file__)
 
-shutil.unpack_archive(os.path.join(os.path.dirname(__file__), "saved", "before_copies.tar.gz"))
-server = start()
-try:
-    ann, bo = Reviewer("ann", "/login"), Reviewer("bob")
+
+def before_copies(ann):
+    """The build of commit 1030ef4 saved SESSION under the standard rules, and kept no copy of it."""
+    bo = Reviewer("bob")
     [old] = re.findall(r"/reviews/\w+", ann.get("/reviews"))
     assert "with 3 rejections" in ann.get(old) and ann.get(old + "/session") == SESSION
     assert "no transition from continuous to imbalance" in ann.get(old + "/timeline?symbol=A")
@@ -48,5 +46,33 @@ try:
 
     ann.delete(old)
     assert "with 0 rejections" in ann.wait_for(rerun(ann, new, "collar=200")[0])
-finally:
-    server.kill()
+
+
+def ordered_transitions(ann):
+    """The build of commit 585a7c7 saved example.csv under the first list, and as twin.csv under both."""
+    lists = ["pre_open>halt halt>uncross", "halt>uncross pre_open>halt"]
+    old = "/reviews/a1167184501fa8f5843e6fe86c94aaa9"
+    twins = ["/reviews/6116ae9d7fbe7551f9274031a2942b1b", "/reviews/186ae22c4ead520cd93201463cf4ca53"]
+    session, page = ann.get(old + "/session"), ann.get(old)
+    assert "with 6 rejections" in page
+
+    for moves in lists:
+        assert ann.upload(session, name="example.csv", transitions=moves) == old
+        assert rerun(ann, old, "transitions=" + moves)[0] == old
+        assert ann.upload(session, name="twin.csv", transitions=moves) in twins
+    for twin in twins:
+        assert rerun(ann, twin, "")[0] == twin
+
+    assert sorted(re.findall(r"/reviews/\w+", ann.get("/reviews"))) == sorted([old, *twins])
+    assert ann.get(old) == page
+
+
+for case in [before_copies, ordered_transitions]:
+    shutil.unpack_archive(os.path.join(HERE, "saved", case.__name__ + ".tar.gz"))
+    server = start()
+    try:
+        case(Reviewer("ann", "/login"))
+    finally:
+        server.kill()
+        server.wait()
+    shutil.rmtree("data")
