@@ -1,4 +1,5 @@
 import multipart
+import random
 import tasks
 import server/scenarios { TestClient, anonymous, day, kill, set_disk_fault, start, wait }
 import ./main
@@ -106,6 +107,50 @@ test "the same transitions in another order lead to the same review" with scenar
 
     expect submit(ann, scenes.example, [("transitions", "pre_open>halt")]) != review
     expect submit(ann, scenes.example, [("transitions", first)], name: "friday.csv") != review
+  })
+}
+
+// Writes one of eight sets of rules in a random way. Each bit of `rules` changes one rule.
+fn random_spelling(edit rng: random.Rng, rules: Int) -> List<(Text, Text)> {
+  var moves: List<Text> = ["pre_open>halt", "halt>uncross", "uncross>continuous"]
+  if rules % 2 == 1 { moves.push("uncross>halt") }
+  if rng.below(2) == 0 { moves.push(moves[rng.below(moves.size)]) }
+  rng.shuffle(edit moves)
+
+  zeros = "0".repeat(rng.below(3))
+  [
+    ("transitions", moves.join([" ", "  ", "\r\n"][rng.below(3)])),
+    ("collar", "{zeros}{500 + rules / 2 % 2}"),
+    ("tick", "{["0.01", "0.05"][rules / 4]}{zeros}"),
+  ]
+}
+
+test "uploads and reruns share a review exactly when their rules mean the same" with scenarios {
+  scenarios.run(main.main, () => {
+    ann = sign_up("ann")
+    first = submit(ann, three_auctions)
+    var rng = random.new(each(0..3)), reviews = Map<Int, Text>()
+    for _ in 0..10 {
+      // These are sent together, so that twins also race to be the first.
+      sent = List
+        .filled_by(4, _ => rng.below(8))
+        .map(rules => { (rules, random_spelling(edit rng, rules), rng.below(2) == 0) })
+
+      found = tasks.map(sent, ((rules, spelling, is_rerun)) => {
+        if not is_rerun {
+          return (
+            rules,
+            submit(ann, three_auctions, spelling.map(rule => (rule.0[..], rule.1[..]))),
+          )
+        }
+
+        fields = spelling.map(((name, value)) => "{name}={value.percent_encode()}").join("&")
+        (rules, reviews_in(rerun(ann, first, fields)).1)
+      })
+
+      for (rules, review) in found { expect reviews.get_or_insert(rules, review) == review }
+      expect review_count(ann) == 1 + reviews.size
+    }
   })
 }
 
