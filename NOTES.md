@@ -30,6 +30,7 @@ None.
 15. Adding `continuous>imbalance` or `imbalance>continuous` changes nothing in the report of a symbol that
     never tries either move.
 16. Rules that were accepted before a mid-day imbalance period was allowed give the same reports as then.
+17. Sending the same file, name and rules again adds no review. The order of the transitions doesn't count.
 
 ## Other rules
 - The declared transitions are those that the reviewer proposes with the upload, or else a standard set.
@@ -72,7 +73,9 @@ None.
   A price is at most 10^12 ticks, and an order at most 10^12 shares.
 - An upload with any other field than the form's, or with a rule that's sent as a file, is refused.
 - An upload or a rerun whose address has any query field gets a 400, which says to send the rules in the form.
-- Uploading the same file again, with the same name and rules, leads to the review that's already there.
+- A repeated upload or rerun leads to the review that's already there, which goes on showing its transitions
+  in the order that they were first sent. If an earlier version saved two such reviews, both stay, and it may
+  lead to either.
 - Anyone who can reach the server may join, and has reviews of their own. Nothing limits how many join,
   and each gets their own share of the workers and of the disk.
 - There are eight workers. A reviewer uses at most three and a review two, and a free one goes to the

@@ -67,7 +67,8 @@ test "a comparison names each rule that changed, and not the order of the transi
         + "The transition halt&gt;continuous is added.</p>"
     )
 
-    reordered = submit(ann, session, [("transitions", "halt>uncross pre_open>halt")])
+    reordered =
+      submit(ann, session, [("transitions", "halt>uncross pre_open>halt")], name: "friday.csv")
     expect ann.get(comparison_of(before, reordered)).contains("<p>The rules are the same.</p>")
   })
 }

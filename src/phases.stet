@@ -71,6 +71,11 @@ pub fn Transitions.missing_from(self, other: Transitions) -> List<Move> {
   @moves.filter(move => not other.moves.has(move))
 }
 
+// Unlike `==`, this ignores the order that they were listed in.
+pub fn Transitions.has_same_moves(self, other: Transitions) -> Bool {
+  @missing_from(other).is_empty() and other.missing_from(self).is_empty()
+}
+
 pub fn Move.text(self) -> Text { "{@from.name}>{@to.name}" }
 
 // Returns the list in the form that `parse` reads.

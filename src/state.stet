@@ -28,6 +28,16 @@ pub fn Review.is_finished(self) -> Bool { @finished_count == @symbol_count }
 
 pub fn Review.has_same_file(self, other: Review) -> Bool { @file.sha256 == other.file.sha256 }
 
+// Whether the two have the same file, name and rules.
+pub fn Review.is_same_upload(self, other: Review) -> Bool {
+  Rules { transitions, collar } = @rules  // A new rule won't compile until it's listed here.
+  @has_same_file(other)
+    and @name == other.name
+    and @tick == other.tick
+    and collar == other.rules.collar
+    and transitions.has_same_moves(other.rules.transitions)
+}
+
 // A reviewer's id and a review's, then a symbol, and then a page's number, which counts from 1.
 pub type ReviewKey = (Text, Text)
 pub type SymbolKey = (Text, Text, Text)

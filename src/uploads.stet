@@ -168,9 +168,17 @@ fn add_review(
   file: [u8],
   session: Session,
 ) -> Text {
-  reviewer = copy access.writer_for(tx).reviewer()
+  viewer = access.writer_for(tx)
+  reviewer = copy viewer.reviewer()
   id = review_id(reviewer, review)
+
+  // This comes first so that, if an earlier version saved twins, each one's rules lead back to it.
   if state.reviews.has((reviewer, id)) { return id }
+
+  // The id depends on the order of the transitions, and a saved review has to keep its own.
+  for (saved_id, saved) in viewer.reviews(state) {
+    if saved.is_same_upload(review) { return saved_id }
+  }
 
   state.reviews.insert((reviewer, id), Private(reviewer, review))
   state.add_copy(reviewer, id, file)
