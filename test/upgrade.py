@@ -17,7 +17,38 @@ A,sell,s1,10.00,100
 A,cancel,b1,,40
 A,continuous,,,
 """
+ADVICE = "download the session, delete the review and upload it again"
+WARNING = "Differences may come from the version, and not the rules."
 HERE = os.path.dirname(__file__)
+
+
+def compared(before, after):
+    return f"{before}/compare/{after.split('/')[-1]}"
+
+
+def before_partial_cancels(ann):
+    """The build of commit fbb6299 saved a session whose cancel of 40 shares removed all 100."""
+    [old] = re.findall(r"/reviews/\w+", ann.get("/reviews"))
+    assert ADVICE in ann.get(old) and "rerun\"" not in ann.get(old)
+    reply, page = call("POST", old + "/rerun", "collar=501", {**ann.cookie, **FORM})
+    assert reply.status == 409 and ADVICE in page
+
+    session = ann.get(old + "/session")
+    wider = ann.upload(session, collar=501)
+    ann.wait_for(wider)
+    comparison = compared(old, wider)
+    assert "<td>Shares uncrossed<td>0<td>60<" in ann.get(comparison)
+    [_, row] = ann.get(comparison + "/csv").splitlines()
+    assert row.startswith("A,6,0,"), row
+    for path in [comparison, compared(wider, old), comparison + "/lines?symbol=A"]:
+        assert WARNING in ann.get(path), path
+
+    ann.delete(old)
+    new = ann.upload(session)
+    page = ann.wait_for(new)
+    assert "with 0 rejections" in page and f'action="{new}/rerun"' in page and ADVICE not in page
+    page = ann.get(compared(new, wider))
+    assert "Nothing differs" in page and "<td>Shares uncrossed<td>60<td>60<" in page and WARNING not in page
 
 
 def before_copies(ann):
@@ -40,7 +71,7 @@ def before_copies(ann):
 
     new = ann.upload(SESSION, transitions=WIDER_SET)
     assert "with 0 rejections" in ann.wait_for(new)
-    comparison = f"{old}/compare/{new.split('/')[-1]}"
+    comparison = compared(old, new)
     assert "3 lines differ, in 1 symbol." in ann.get(comparison)
     assert len(ann.get(comparison + "/csv").splitlines()) == 4
 
@@ -67,7 +98,7 @@ def ordered_transitions(ann):
     assert ann.get(old) == page
 
 
-for case in [before_copies, ordered_transitions]:
+for case in [before_partial_cancels, before_copies, ordered_transitions]:
     shutil.unpack_archive(os.path.join(HERE, "saved", case.__name__ + ".tar.gz"))
     server = start()
     try:
