@@ -1,5 +1,6 @@
 #!/usr/bin/env python3
 """Starts the built server on data that earlier versions saved."""
+import itertools
 import os
 import re
 import shutil
@@ -26,9 +27,30 @@ def compared(before, after):
     return f"{before}/compare/{after.split('/')[-1]}"
 
 
+def check_pages_agree_with_reruns(ann):
+    """Every page calls a review too old exactly if its rerun gets the 409. They're all of one file."""
+    is_old = {}
+    for review in re.findall(r"/reviews/\w+", ann.get("/reviews")):
+        reply, refusal = call("POST", review + "/rerun", "", {**ann.cookie, **FORM})
+        is_old[review] = {409: True, 303: False}[reply.status]
+        page = ann.wait_for(review)
+        assert (ADVICE in page) == (ADVICE in refusal) == is_old[review]
+        assert (f'action="{review}/rerun"' in page) == ("Try other rules" in page) == (not is_old[review])
+
+    for before, after in itertools.product(is_old, repeat=2):
+        [symbol, *_] = re.findall(r"\?symbol=\w+", ann.get(before))
+        for part in ["", "/lines" + symbol]:
+            page = ann.get(compared(before, after) + part)
+            named = re.findall(r'The “(\w+)” review, <a href="(.*?)">', page)
+            sides = [("before", before), ("after", after)]
+            assert named == [(side, review) for side, review in sides if is_old[review]], named
+            assert (WARNING in page) == (is_old[before] or is_old[after])
+
+
 def before_partial_cancels(ann):
     """The build of commit fbb6299 saved a session whose cancel of 40 shares removed all 100."""
     [old] = re.findall(r"/reviews/\w+", ann.get("/reviews"))
+    check_pages_agree_with_reruns(ann)
     assert ADVICE in ann.get(old) and "rerun\"" not in ann.get(old)
     reply, page = call("POST", old + "/rerun", "collar=501", {**ann.cookie, **FORM})
     assert reply.status == 409 and ADVICE in page
@@ -42,6 +64,7 @@ def before_partial_cancels(ann):
     assert row.startswith("A,6,0,"), row
     for path in [comparison, compared(wider, old), comparison + "/lines?symbol=A"]:
         assert WARNING in ann.get(path), path
+    check_pages_agree_with_reruns(ann)
 
     ann.delete(old)
     new = ann.upload(session)
@@ -74,6 +97,7 @@ def before_copies(ann):
     comparison = compared(old, new)
     assert "3 lines differ, in 1 symbol." in ann.get(comparison)
     assert len(ann.get(comparison + "/csv").splitlines()) == 4
+    check_pages_agree_with_reruns(ann)
 
     ann.delete(old)
     assert "with 0 rejections" in ann.wait_for(rerun(ann, new, "collar=200")[0])
@@ -96,6 +120,7 @@ def ordered_transitions(ann):
 
     assert sorted(re.findall(r"/reviews/\w+", ann.get("/reviews"))) == sorted([old, *twins])
     assert ann.get(old) == page
+    check_pages_agree_with_reruns(ann)
 
 
 for case in [before_partial_cancels, before_copies, ordered_transitions]:
