@@ -19,7 +19,9 @@ pub fn add_routes(edit router: http.Router<Text>) {
   router.with(uploads.room_to_save, group => group.write("POST /reviews/:id/rerun", start_rerun))
 }
 
-pub fn form(id: Str, review: Review) -> Html {
+pub fn form_or_advice(id: Str, review: Review, is_too_old: Bool) -> Html {
+  if is_too_old { return "<p>{too_old().public_message()}</p>" }
+
   """
     <h2 id="rerun">Try other rules</h2>
     <form method="post" action="/reviews/{id}/rerun">
@@ -27,6 +29,12 @@ pub fn form(id: Str, review: Review) -> Html {
       <button>Replay and compare</button>
     </form>
     """
+}
+
+fn too_old() -> error.Error {
+  error.conflict(
+    "An earlier version saved this review, so it can't be rerun. To get a current one, download the session, delete the review and upload it again."
+  )
 }
 
 fn rules_of(review: Review) -> Proposal {
@@ -54,9 +62,7 @@ fn save_rerun(caller: SignedIn<Text>, request: Request, id: Str, body: [u8]) -> 
 
   uploads.refuse_query(request)
   (tick, rules) = rules_of(review).changed_by(fields_in(request, body)).checked()
-  file = kept else fail error.conflict(
-    "An earlier version saved this review, so it can't be rerun. Upload its file under the new rules."
-  )
+  file = kept else fail too_old()
 
   uploads.save_review(caller, request, review.name, file, tick, rules)
 }

@@ -31,11 +31,12 @@ data Start is http.Query { from: Text = "", page: Int = 1 }
 data Rejections { events: List<(Text, Event)>, next: Start? }
 
 fn show_results(caller: SignedIn<Text>, request: Request, id: Str, start: Start) -> Response {
-  (review, content) = database.read(request, state => {
+  (name, content, footer) = database.read(request, state => {
     viewer = access.viewer_for(caller)
     review = viewer.review(state, id)
+    is_too_old = viewer.is_too_old(state, id)
     var content: Html = """
-      {overview(id, review)}
+      {overview(id, review, is_too_old)}
       {comparison_links(id, review, viewer.reviews(state))}
       <h2>Symbols</h2>
       {symbol_table(id, viewer.summaries(state, id), review.tick)}
@@ -45,10 +46,10 @@ fn show_results(caller: SignedIn<Text>, request: Request, id: Str, start: Start)
 
     if not review.is_finished() { content.add(layout.live_updates) }
 
-    (review, content)
+    (review.name, content, reruns.form_or_advice(id, review, is_too_old))
   })
 
-  layout.respond(review.name, content, footer: reruns.form(id, review))
+  layout.respond(name, content, footer: footer)
 }
 
 // Tells the page whenever another symbol has finished.
@@ -75,7 +76,8 @@ fn rejections_from(state: State, viewer: Viewer, id: Str, start: Start) -> Rejec
   Rejections { events, next: none }
 }
 
-fn overview(id: Str, review: Review) -> Html {
+fn overview(id: Str, review: Review, is_too_old: Bool) -> Html {
+  rerun_link: Html = if is_too_old { "" } else { "<a href=\"#rerun\">Try other rules</a>" }
   """
     <p role="status"><progress value="{review.finished_count}" max="{review.symbol_count}"></progress>
       {review.finished_count} of {review.symbol_count.with_noun("symbol", "symbols")} replayed, with {review.rejection_count.with_noun("rejection", "rejections")}.</p>
@@ -83,7 +85,7 @@ fn overview(id: Str, review: Review) -> Html {
       The transitions are <code>{review.rules.transitions.text()}</code>.</p>
     <form class="actions" method="post" action="/reviews/{id}/delete">
       <a href="#rejections">Go to the rejections</a>
-      <a href="#rerun">Try other rules</a>
+      {rerun_link}
       <a href="/reviews/{id}/session">Download the session</a>
       <button>Delete this review</button>
     </form>

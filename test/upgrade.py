@@ -83,8 +83,8 @@ def before_copies(ann):
     assert ann.upload(SESSION) == old
 
     for reviewer, fields, status, reason in [
-        (ann, "collar=200", 409, "Upload its file under the new rules."),
-        (ann, "", 409, "Upload its file under the new rules."),
+        (ann, "collar=200", 409, ADVICE),
+        (ann, "", 409, ADVICE),
         (ann, "collar=", 400, "The collar has to"),
         (bo, "collar=200", 404, ""),
     ]:
