@@ -1,0 +1,48 @@
+#!/usr/bin/env python3
+"""Starts the built server with little memory."""
+import os
+import subprocess
+from pathlib import Path
+
+from run import HEADER, Reviewer, most_rejections, start
+
+NEEDED = "1G"  # as README.md says
+
+
+def saved_data():
+    return {path: (path.stat().st_size, path.stat().st_mtime_ns) for path in Path().rglob("*")}
+
+
+def is_refused(limit):
+    """Whether the server refuses to start. If so, it has to say what it needs, and touch nothing."""
+    before = saved_data()
+    server = subprocess.Popen([os.environ["PROGRAM"]], env={**os.environ, "STET_MEMORY": limit},
+                              stdout=subprocess.PIPE, stderr=subprocess.PIPE, text=True)
+    if server.stdout.readline():
+        server.kill()
+        server.wait()
+        return False
+    log = server.stderr.read()
+    assert server.wait() == 2 and f"at least {NEEDED}" in log, log
+    assert saved_data() == before
+    return True
+
+
+def serve(limit, work):
+    os.environ["STET_MEMORY"] = limit
+    server = start()
+    try:
+        work()
+    finally:
+        server.kill()
+        server.wait()
+
+
+def upload_most_rejections():
+    ann = Reviewer("ann", "/login")
+    assert "with 500,000 rejections" in ann.wait_for(ann.upload(HEADER + "\n".join(most_rejections())))
+
+
+serve(NEEDED, lambda: Reviewer("ann"))
+assert is_refused("256M") and is_refused("320M")
+serve(NEEDED, upload_most_rejections)
