@@ -4,7 +4,7 @@ import os
 import subprocess
 from pathlib import Path
 
-from run import HEADER, Reviewer, most_rejections, start
+from run import HEADER, Reviewer, deepest_book, full_size, most_rejections, most_symbols, start
 
 NEEDED = "1G"  # as README.md says
 
@@ -43,6 +43,23 @@ def upload_most_rejections():
     assert "with 500,000 rejections" in ann.wait_for(ann.upload(HEADER + "\n".join(most_rejections())))
 
 
+def upload_the_hungriest():
+    """These have the most events, the most open orders and the most rows."""
+    ann = Reviewer("ann", "/login")
+    for make, expected in [
+        (most_rejections, "with 500,000 rejections"),
+        (deepest_book, "1 of 1 symbol replayed"),
+        (most_symbols, "with 250,000 rejections"),
+    ]:
+        assert expected in ann.wait_for(ann.upload(full_size(make()), tick="0.0001"))
+
+
 serve(NEEDED, lambda: Reviewer("ann"))
+
+# The least that the server starts with has to be enough for the largest sessions.
+least = next(f"{mib}M" for mib in [32, 128, 256, 384, 512, 768, 1_023, 1_024] if not is_refused(f"{mib}M"))
+print("it starts with", least)
+serve(least, upload_the_hungriest)
+
 assert is_refused("256M") and is_refused("320M")
 serve(NEEDED, upload_most_rejections)
