@@ -31,6 +31,7 @@ None.
     never tries either move.
 16. Rules that were accepted before a mid-day imbalance period was allowed give the same reports as then.
 17. Sending the same file, name and rules again adds no review. The order of the transitions doesn't count.
+18. The server doesn't start with too little memory to report on the largest sessions.
 
 ## Other rules
 - The declared transitions are those that the reviewer proposes with the upload, or else a standard set.

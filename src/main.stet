@@ -14,6 +14,7 @@ import server/saved_state
 import server/saved_state_disk
 import ./access
 import ./accounts
+import ./capacity
 import ./comparison_pages
 import ./exports
 import ./layout
@@ -70,6 +71,7 @@ fn serve(bytes_per_reviewer: Size) {
   }
 
   // Check the settings first, since opening the data may upgrade it, and that can't be undone.
+  capacity.check_memory()
   http_config.validate(host)
   options = saved_state.Options {
     members: members.Options { token_transport: :cookie },
