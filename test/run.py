@@ -38,7 +38,7 @@ class Reviewer:
         assert reply.status == 200, (path, reply.status)
         return page
 
-    def send_form(self, status, session, name="day.csv", **fields):
+    def send_form(self, statuses, session, name="day.csv", **fields):
         parts = [(f'session"; filename="{name}', session), *fields.items()]
         body = "".join(
             f'--edge\r\ncontent-disposition: form-data; name="{field}"\r\n\r\n{value}\r\n'
@@ -46,16 +46,16 @@ class Reviewer:
         )
         headers = {**self.cookie, "content-type": "multipart/form-data; boundary=edge"}
         reply, page = call("POST", "/reviews", body + "--edge--\r\n", headers)
-        assert reply.status == status, (reply.status, page[-300:])
+        assert reply.status in statuses, (reply.status, page[-300:])
         return reply, page
 
     def upload(self, session, **form):
         """Returns the path of the review."""
-        return self.send_form(303, session, **form)[0].getheader("location")
+        return self.send_form([303], session, **form)[0].getheader("location")
 
     def refusal(self, status, session, **form):
         """Returns the page that refuses an upload."""
-        return self.send_form(status, session, **form)[1]
+        return self.send_form([status], session, **form)[1]
 
     def is_finished(self, review):
         return ">waiting<" not in self.get(review)
