@@ -11,7 +11,7 @@ from functools import partial
 
 sys.path.insert(0, os.path.join(os.path.dirname(__file__), "..", "test"))
 from compare import rerun
-from run import HEADER, MAX_MESSAGES, Reviewer, start
+from run import HEADER, MAX_MESSAGES, Reviewer, deepest_book, full_size, most_rejections, start
 
 LARGE = HEADER + "".join(f"S{i % 500},buy,order{i:013},10.00,100\n" for i in range(MAX_MESSAGES))
 
@@ -97,6 +97,23 @@ def try_fifty():
         try_too_many("fifty uploads in 2G", bob, [ann], 50, LARGE)
 
 
-for case in [try_twenty, try_fifty]:
+def many_rejections():
+    """Each symbol is just too short to count as large."""
+    return [f"S{i % 21},continuous,,," for i in range(MAX_MESSAGES)]
+
+
+def try_each_shape():
+    """Bob gets his turn whether it's the upload, the replay or the report that's costly."""
+    for make in [most_rejections, deepest_book, many_rejections]:
+        session, rules = full_size(make()), {"collar": 10_000, "tick": "0.0001"}
+        for memory in ["1G", "16G"]:
+            with new_server(memory) as (ann, bob):
+                title = f"{make.__name__} in {memory}"
+                beside_one = try_too_many(title, bob, [ann], 1, session, **rules)
+                eight = [Reviewer(f"reviewer{i}") for i in range(8)]
+                assert try_too_many(title, bob, eight, 2, session, **rules) < 3 * beside_one
+
+
+for case in [try_twenty, try_fifty, try_each_shape]:
     if sys.argv[1:] in ([], [case.__name__]):
         case()

@@ -299,6 +299,49 @@ test "a reviewer's large upload doesn't hold up their own small one" with scenar
   })
 }
 
+// A session of about this many bytes, with few lines so that it's quick to replay.
+fn long_session(bytes: Int) -> Text {
+  "symbol,type,order,price,quantity,note\n" + "A,halt,,,,{"x".repeat(989)}\n".repeat(bytes / 1_000)
+}
+
+type Burst = uploads | reruns | uploads_and_reruns
+
+// Work takes no simulated time, so this counts the saves that Bo would have waited for.
+test "however larger sessions arrive, only a few are saved while a smaller one waits"
+    with scenarios {
+  set_time_limit(5m)
+  with_server(() => {
+    (his_bytes, their_bytes) = each((1_000, 100_000), (1_000, 1_100_000), (100_000, 1_100_000))
+    (bo, burst, session) = (sign_up("bo"), each(Burst.all), long_session(their_bytes))
+    senders = List.filled_by(each(1, 6), i => sign_up("sender{i}"))
+    firsts = senders.map(sender => submit(sender, session))
+    set_disk_fault(:slow(10ms))
+
+    (_, saved_meanwhile) = tasks.all(
+      () => tasks.each_index(12, i => {
+        (sender, first) = (senders[i % senders.size], firsts[i % senders.size])
+        if burst is :reruns or (burst is :uploads_and_reruns and i < 6) {
+          _ = rerun(sender, first, "collar={i}")
+        } else {
+          _ = submit(sender, session, name: "{i}.csv")
+        }
+      }),
+      () => {
+        wait(5ms)
+        _ = submit(bo, long_session(his_bytes))
+        while finished_count(bo) == 0 { wait(5ms) }
+        senders.sum(sender => finished_counts(sender).size - 1)
+      },
+    )
+
+    expect saved_meanwhile <= 3
+    expect becomes_true(
+      1m,
+      () => senders.sum(sender => finished_count(sender)) == senders.size + 12,
+    )
+  })
+}
+
 // Has four reviewers upload 100 reviews each, which is more than the server runs at once.
 fn crowd_the_server() {
   crowd = List.filled_by(4, i => sign_up("crowd{i}"))
