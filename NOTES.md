@@ -13,7 +13,7 @@ None.
    each side, and only from orders whose limit allows that price.
 5. The same upload always gives the same report. An accepted upload gets all of it, under the rules that
    were sent with it, even if the server crashes on the way. Every rule that's sent is used or refused.
-6. A large upload doesn't hold up a small one.
+6. Large uploads and reruns don't hold up another reviewer's small upload, even when they arrive together.
 7. Nobody sees or changes another reviewer's sessions or reports.
 8. Each symbol of a review is either waiting or reported, and the review's counts agree with its symbols'
    reports. A report is saved whole, and stays the same until its review is deleted.
@@ -79,9 +79,17 @@ None.
   lead to either.
 - Anyone who can reach the server may join, and has reviews of their own. Nothing limits how many join,
   and each gets their own share of the workers and of the disk.
+- Uploads and reruns wait their turn to be saved, with reviewers taking turns. The server saves one file of over
+  1 MB at a time, one smaller file of over 64 KiB, and four of the rest. So a small one waits for about one
+  large save.
+- An upload gets a 503 and saves nothing if there's no room for its body within 30 s. So does an upload or a
+  rerun that has then waited four minutes for memory, or for its turn. Bodies may use an eighth of the memory.
+- A symbol is large if it has over 25,000 messages or 1 MB. At most three are replayed at once, and their reports
+  take turns with the large files. The server works on one large symbol or file for each whole GiB of its memory.
 - There are eight workers. A reviewer uses at most three and a review two, and a free one goes to the
   reviewer who has fewest. A replay isn't interrupted, so if they're all busy, a newcomer waits for one
-  symbol. The slowest that the limits allow takes 4 to 12 s, depending on the machine.
+  symbol. The slowest that the limits allow takes 4 to 12 s, depending on the machine, but large ones leave five
+  workers for the rest.
 - A reviewer's own reviews take turns, so a new one waits for about two symbols of each that's running.
   With hundreds of reviews running on the server, that can be 20 symbols of each. So a small upload may
   wait behind its own reviewer's slow ones.
@@ -92,7 +100,6 @@ None.
   would. A field that's blank, unknown, sent twice or sent as a file is refused.
 - A review that's too old to be rerun gets its 409 even if no rule changes, but bad rules get their 400
   first.
-- Two of a reviewer's reruns are read and saved at a time, and any others wait for them.
 - Two reviews can be compared if their files have the same bytes, whatever their names. Different files
   get a 400, but a review that's missing or someone else's gets a 404 first.
 - A line differs when the shares uncrossed there, the price or the rule that it broke does. An uncross of

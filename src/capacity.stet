@@ -1,20 +1,81 @@
-// How much memory the server needs.
+// Keeps large sessions from filling the server's memory, or holding up small ones.
+//
+// The store makes one change at a time, in the order that they come, and the largest take a third
+// of a second. So large work waits here, where small work can pass it and reviewers take turns.
+import error
 import runtime
 import settings
+import server/slots
+import ./auction
+import ./sessions { Excerpt, max_file_bytes }
+
+// ## Memory
 
 // The largest session takes about a third of this to save or to replay. The store and other
 // requests need room beside it, and the runtime stops large tasks well short of its limit.
 const needed_gib = 1
 
-// None is no limit.
-fn memory_limit() -> Int? { runtime.read(:memory_limit) }
+// Only a test has no limit.
+fn memory_limit() -> Int { runtime.read(:memory_limit) else (16 << 30) }
 
 // With any less, a session could be accepted and then never get its report.
 pub fn check_memory() {
-  if memory_limit() is some(limit) and limit < needed_gib << 30 {
+  limit = memory_limit()
+  if limit < needed_gib << 30 {
     fail settings.invalid(
       "STET_MEMORY",
       "the server needs at least {needed_gib}G of memory for the largest sessions, and its limit is {limit >> 20}M",
     )
   }
 }
+
+// What the uploads that are waiting their turn may hold. The usual quarter leaves too little to
+// save one of them.
+pub fn body_memory() -> Size { memory_limit() / 8 }
+
+// ## Taking turns
+
+// Work is large if it has over a twentieth of what the largest session may.
+const large_bytes = max_file_bytes / 20
+const large_messages = auction.max_messages / 20
+
+pub fn is_large(symbol: Excerpt) -> Bool {
+  symbol.text.size > large_bytes or symbol.line_numbers.size > large_messages
+}
+
+// Work passes any of these in this order, so that two can't wait for each other.
+type Gate = large_replays | memory | large_saves | medium_saves | small_saves
+
+// How many may be through this gate at once, on the whole server.
+fn Gate.width(self) -> Int {
+  match self {
+    :large_replays => 3  // This leaves five workers for other symbols.
+    :memory => memory_limit() / (needed_gib << 30)
+    :large_saves | :medium_saves => 1
+    :small_saves => 4
+  }
+}
+
+fn Gate.run<R>(self, patience: Duration, work: fn() -> R fails error.Error) -> R {
+  slots.run_when_free(@name, () => @width(), patience, work)
+    else fail error.unavailable("the work was canceled, or waited too long for its turn")
+}
+
+// An upload that waits this long at a gate gets a 503, before it has saved anything. After two such
+// waits, it still has the time to finish within its route's limit.
+const upload_patience = 4m
+
+// Runs `save`, which reads and saves a session of this size. It only queues with sessions of
+// about that size.
+pub fn save_session<R>(bytes: Size, save: fn() -> R fails error.Error) -> R {
+  if bytes <= 65_536 { return Gate.small_saves.run(upload_patience, save) }
+  if bytes <= large_bytes { return Gate.medium_saves.run(upload_patience, save) }
+  Gate.memory.run(upload_patience, () => Gate.large_saves.run(upload_patience, save))
+}
+
+pub fn replay_large_symbol(replay: fn() fails error.Error) {
+  Gate.large_replays.run(forever, () => Gate.memory.run(forever, replay))
+}
+
+// Call this inside `replay_large_symbol`.
+pub fn save_large_report(save: fn() fails error.Error) { Gate.large_saves.run(forever, save) }

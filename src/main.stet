@@ -67,6 +67,7 @@ fn serve(bytes_per_reviewer: Size) {
 
   http_config = http.Config {
     max_body: 65_536,
+    max_body_memory: capacity.body_memory(),
     logged_params: ["id"],  // The log shows each write's :id, so it mustn't be a secret.
   }
 

@@ -4,16 +4,12 @@ import markup
 import multipart
 import url
 import server/http { Request, Response, SignedIn }
-import server/slots
 import server/verbs { Verbs }
 import ./access
+import ./capacity
 import ./state { Review, database }
 import ./ticks
 import ./uploads { Proposal }
-
-// The server holds back uploads by the size of their bodies, but a rerun's tiny body can stand for
-// 20 MB. So any more than this wait their turn.
-const reruns_per_reviewer = 2
 
 pub fn add_routes(edit router: http.Router<Text>) {
   router.with(uploads.room_to_save, group => group.write("POST /reviews/:id/rerun", start_rerun))
@@ -46,25 +42,23 @@ fn rules_of(review: Review) -> Proposal {
 }
 
 fn start_rerun(caller: SignedIn<Text>, request: Request, id: Str, body: http.Body) -> Response {
-  after = slots.run_when_free("reruns for {caller.id}", () => reruns_per_reviewer, forever, () => {
-    save_rerun(caller, request, id, body.bytes)
-  }) else fail error.unavailable("the rerun was canceled")
-
-  http.redirect("/reviews/{id}/compare/{after}")
-}
-
-// Returns the id of the review that has the new rules.
-fn save_rerun(caller: SignedIn<Text>, request: Request, id: Str, body: [u8]) -> Text {
-  (review, kept) = database.read(request, state => {
+  (review, is_too_old) = database.read(request, state => {
     viewer = access.viewer_for(caller)
-    (viewer.review(state, id), viewer.file_copy(state, id))
+    (viewer.review(state, id), viewer.is_too_old(state, id))
   })
 
   uploads.refuse_query(request)
-  (tick, rules) = rules_of(review).changed_by(fields_in(request, body)).checked()
-  file = kept else fail too_old()
+  (tick, rules) = rules_of(review).changed_by(fields_in(request, body.bytes)).checked()
+  if is_too_old { fail too_old() }
 
-  uploads.save_review(caller, request, review.name, file, tick, rules)
+  after = capacity.save_session(review.file.blob.size, () => {
+    // There's none if the review was deleted while this waited.
+    file =
+      error.found(database.read(request, state => access.viewer_for(caller).file_copy(state, id)))
+    uploads.save_review(caller, request, review.name, file, tick, rules)
+  })
+
+  http.redirect("/reviews/{id}/compare/{after}")
 }
 
 // Reads either kind of form. An `http.Form` would ignore a rule that's misspelled.

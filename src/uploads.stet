@@ -13,6 +13,7 @@ import server/saved_state { Tx }
 import server/verbs { Verbs }
 import ./access
 import ./auction { BasisPoints }
+import ./capacity
 import ./phases { Transitions }
 import ./replay { Rules }
 import ./sessions { Session, max_file_bytes }
@@ -56,8 +57,19 @@ pub fn Proposal.inputs(self) -> Html {
     """
 }
 
-fn upload(caller: SignedIn<Text>, request: Request, form: multipart.Form) -> Response {
+// Reading the form copies its file, so that's left until it's this upload's turn.
+fn upload(
+  caller: SignedIn<Text>,
+  request: Request,
+  body: http.Later<http.Body>,
+  form: http.Later<multipart.Form>,
+) -> Response {
   refuse_query(request)
+  id = capacity.save_session(body.read().bytes.size, () => save_form(caller, request, form.read()))
+  http.redirect("/reviews/{id}")
+}
+
+fn save_form(caller: SignedIn<Text>, request: Request, form: multipart.Form) -> Text {
   (tick, rules) = standard.changed_by(form.fields.all).checked()
   sent = form.file("session") else fail error.bad_request("Choose a session's file.")
   refuse_unread_parts(form)
@@ -66,10 +78,11 @@ fn upload(caller: SignedIn<Text>, request: Request, form: multipart.Form) -> Res
     fail error.new(413, "A session's file can have at most {max_file_bytes} bytes.")
   }
 
-  http.redirect("/reviews/{save_review(caller, request, name, sent.content, tick, rules)}")
+  save_review(caller, request, name, sent.content, tick, rules)
 }
 
-// Checks a session, saves it and has it replayed. Returns the id of its review.
+// Checks a session, saves it and has it replayed. Returns the id of its review. Call this inside
+// `capacity.save_session`.
 pub fn save_review(
   caller: SignedIn<Text>,
   request: Request,
@@ -183,7 +196,7 @@ fn add_review(
   state.reviews.insert((reviewer, id), Private(reviewer, review))
   state.add_copy(reviewer, id, file)
   state.add_symbols(reviewer, id, session)
-  workers.start_review(edit tx, reviewer, id)
+  workers.start_review(edit tx, reviewer, id, session)
   id
 }
 

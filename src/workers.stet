@@ -19,7 +19,9 @@ import server/slots
 import server/store
 import server/work_queue
 import ./access
+import ./capacity
 import ./reports { Report }
+import ./sessions { Session }
 import ./state { ReviewKey, State, SymbolKey, database, max_reviews }
 
 // A replay isn't interrupted, and the slowest take seconds. So one reviewer never gets every
@@ -40,8 +42,9 @@ pub fn new_queue() -> work_queue.Queue<SymbolKey, ()> {
   work_queue.new(max_running_reviews * workers_per_review, reserve: 0)
 }
 
-// `after` is the last symbol that an earlier turn took.
-data Unfinished { reviewer: Text, review: Text, after: Text = "" }
+// `after` is the last symbol that an earlier turn took. `large` lists the symbols that have to wait
+// for room, so that they can do so without holding a worker or their messages.
+data Unfinished { reviewer: Text, review: Text, after: Text = "", large: List<Text> = [] }
 Unfinished is Json { is_saved = true }
 
 data UnfinishedReviews {}
@@ -52,8 +55,13 @@ UnfinishedReviews is jobs.Queue {
 }
 
 // Call this in the change that saves the review's waiting symbols.
-pub fn start_review(edit tx: Tx, reviewer: Str, review: Str) {
-  UnfinishedReviews {}.add(edit tx, reviewer, Unfinished { reviewer, review })
+pub fn start_review(edit tx: Tx, reviewer: Str, review: Str, session: Session) {
+  var large = List<Text>()
+  for symbol, excerpt in session {
+    if capacity.is_large(excerpt) { large.push(symbol) }
+  }
+
+  UnfinishedReviews {}.add(edit tx, reviewer, Unfinished { reviewer, review, large })
 }
 
 pub fn add_background(edit router: http.Router<Text>) {
@@ -87,11 +95,12 @@ fn take_turn(job: Unfinished) -> Unfinished? {
   keys = waiting_after(job, job.after, symbols_per_turn)
   if keys.size < symbols_per_turn {
     // The last turn goes back for any symbols that failed, and is tried until none is left.
-    hand_over_all(job.reviewer, waiting_after(job, "", system.no_limit))
+    hand_over_all(job.reviewer, waiting_after(job, "", system.no_limit), job.large)
     return none
   }
 
-  hand_over_all(job.reviewer, keys) catch _ {}  // What failed is still waiting, for the last turn.
+  // What fails is still waiting, for the last turn.
+  hand_over_all(job.reviewer, keys, job.large) catch _ {}
   Unfinished { ..job, after: keys[keys.size - 1].2 }
 }
 
@@ -107,12 +116,12 @@ fn queue_next_turn(edit _state: State, edit tx: Tx, _job: Unfinished, next: Unfi
 }
 
 // Waits until each of these symbols has been replayed.
-fn hand_over_all(reviewer: Str, keys: [SymbolKey]) {
+fn hand_over_all(reviewer: Str, keys: [SymbolKey], large: [Text]) {
   runtime.set_tenant(tenant_number(reviewer))
 
   // A symbol that fails doesn't stop the others.
   failures = tasks.map(keys, max_tasks: workers_per_review, key => {
-    hand_over(key) catch e { return some(e) }
+    hand_over(key, large.has(key.2)) catch e { return some(e) }
     none
   })
 
@@ -121,8 +130,13 @@ fn hand_over_all(reviewer: Str, keys: [SymbolKey]) {
   }
 }
 
-// Waits until the symbol has been replayed.
-fn hand_over(key: SymbolKey) {
+// Waits until the symbol has been replayed. A large one waits for room before it takes one of its
+// reviewer's places, so that it doesn't keep their small ones waiting too.
+fn hand_over(key: SymbolKey, is_large: Bool) {
+  if is_large { capacity.replay_large_symbol(() => call_worker(key)) } else { call_worker(key) }
+}
+
+fn call_worker(key: SymbolKey) {
   slots.run_when_free("replays for {key.0}", () => workers_per_reviewer, forever, () => {
     work_queue.call(Replays, key)
   }) else fail error.unavailable("the replay was canceled")
@@ -148,8 +162,13 @@ fn replay_symbol(operator: Operator, key: SymbolKey) {
     () => Frozen.of(reports.report_on(review.rules, excerpt.messages(review.tick)))
   ) else fail error.unavailable("the replay was canceled")
 
+  if not capacity.is_large(excerpt) { return save_as_owner(operator, key, report) }
+  capacity.save_large_report(() => save_as_owner(operator, key, report))
+}
+
+fn save_as_owner(operator: Operator, key: SymbolKey, report: Report) {
   database.change(authors.no_caller(), (state, tx) => {
-    tx.act_for(operator, reviewer)
+    tx.act_for(operator, key.0)
     save_report(edit state, access.writer_for(tx), key, report)
   })
 }

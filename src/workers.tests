@@ -118,7 +118,12 @@ locked port Busy = InProgress { begin, end, size, count_for }
 
 // Runs `scene` while each of `reviewers` has `review_count` reviews of ten symbols that take an
 // hour each. Any other symbol takes a second.
-fn beside_slow_reviews(reviewers: [Text], review_count: Int, scene: fn() fails error.Error) {
+fn beside_slow_reviews(
+  reviewers: [Text],
+  review_count: Int,
+  are_large: Bool = false,
+  scene: fn() fails error.Error,
+) {
   (failure, _, _) = tasks.race(
     () => {
       _ = tasks.sleep(1m)
@@ -133,7 +138,8 @@ fn beside_slow_reviews(reviewers: [Text], review_count: Int, scene: fn() fails e
     () => tasks.each_index(reviewers.size * review_count, i => {
       reviewer = reviewers[i / review_count]
       keys = List.filled_by(10, n => (reviewer, "{i}", "SLOW{n}"))
-      hand_over_all(reviewer, keys) catch _ { expect tasks.is_canceled() }
+      large: List<Text> = if are_large { keys.map(key => key.2) } else { [] }
+      hand_over_all(reviewer, keys, large) catch _ { expect tasks.is_canceled() }
     }),
   )
 
@@ -142,7 +148,7 @@ fn beside_slow_reviews(reviewers: [Text], review_count: Int, scene: fn() fails e
 
 fn time_for_a_small_review(reviewer: Str) -> Duration {
   began = Clock.monotonic()
-  hand_over_all(reviewer, [(copy reviewer, "small", "QUICK")])
+  hand_over_all(reviewer, [(copy reviewer, "small", "QUICK")], [])
   Clock.monotonic() - began
 }
 
@@ -167,5 +173,15 @@ test "if all eight workers are busy, a newcomer waits for one symbol"
   beside_slow_reviews(["ann", "bo", "cy", "di"], 5, () => {
     expect Busy.size() == 8
     expect 58m < time_for_a_small_review("ed") < 1h
+  })
+}
+
+test "large symbols leave workers for small ones, however many reviewers have them"
+    with Replays = new_queue(), Busy = InProgress {} {
+  beside_slow_reviews(List.filled_by(each(4, 20), i => "{i}"), 5, are_large: true, () => {
+    expect Busy.size() == 3
+
+    // Reviewer 3 came too late for those workers, so all of their large symbols are waiting.
+    for reviewer in ["ed", "3"] { expect time_for_a_small_review(reviewer) < 2s }
   })
 }
