@@ -88,8 +88,7 @@ None.
   take turns with the large files. The server works on one large symbol or file for each whole GiB of its memory.
 - There are eight workers. A reviewer uses at most three and a review two, and a free one goes to the
   reviewer who has fewest. A replay isn't interrupted, so if they're all busy, a newcomer waits for one
-  symbol. The slowest that the limits allow takes 4 to 12 s, depending on the machine, but large ones leave five
-  workers for the rest.
+  symbol that isn't large. The slowest large one takes 4 to 12 s, depending on the machine.
 - A reviewer's own reviews take turns, so a new one waits for about two symbols of each that's running.
   With hundreds of reviews running on the server, that can be 20 symbols of each. So a small upload may
   wait behind its own reviewer's slow ones.

@@ -77,5 +77,5 @@ pub fn replay_large_symbol(replay: fn() fails error.Error) {
   Gate.large_replays.run(forever, () => Gate.memory.run(forever, replay))
 }
 
-// Call this inside `replay_large_symbol`.
+// A worker waits here, so it relies on `replay_large_symbol` to leave the others free.
 pub fn save_large_report(save: fn() fails error.Error) { Gate.large_saves.run(forever, save) }
