@@ -1,8 +1,7 @@
 import server/scenarios { TestClient, anonymous, set_disk_fault, wait }
-import ./main
 import ./scenes {
   comparison_of, finished_comparison, finished_page, header, reviews_in, rows_in, session_of,
-  sign_up, submit, three_auctions,
+  sign_up, submit, three_auctions, with_server,
 }
 
 // Uploads a session under the standard rules and under others, and returns their comparison's path.
@@ -12,7 +11,7 @@ fn submit_both(client: TestClient, session: Str, fields: [(Str, Str)]) -> Text {
 
 test "a comparison shows both sets of rules, their totals and the symbols that differ"
     with scenarios {
-  scenarios.run(main.main, () => {
+  with_server(() => {
     ann = sign_up("ann")
     comparison = submit_both(ann, three_auctions, [("collar", "200")])
     page = finished_comparison(ann, comparison)
@@ -38,7 +37,7 @@ test "a comparison shows both sets of rules, their totals and the symbols that d
 }
 
 test "a comparison says so if nothing differs" with scenarios {
-  scenarios.run(main.main, () => {
+  with_server(() => {
     ann = sign_up("ann")
     page = finished_comparison(ann, submit_both(ann, three_auctions, [("collar", "400")]))
     expect page.contains("Nothing differs on any line.")
@@ -51,7 +50,7 @@ test "a comparison says so if nothing differs" with scenarios {
 
 test "a comparison names each rule that changed, and not the order of the transitions"
     with scenarios {
-  scenarios.run(main.main, () => {
+  with_server(() => {
     (ann, session) = (sign_up("ann"), session_of(1))
     before = submit(ann, session, [("transitions", "pre_open>halt halt>uncross")])
     after =
@@ -75,7 +74,7 @@ test "a comparison names each rule that changed, and not the order of the transi
 
 test "reviews of the same bytes can be compared whatever their names, and no others can"
     with scenarios {
-  scenarios.run(main.main, () => {
+  with_server(() => {
     ann = sign_up("ann")
     review = submit(ann, three_auctions)
     renamed = submit(ann, three_auctions, name: "<b>copy.csv")
@@ -96,7 +95,7 @@ test "reviews of the same bytes can be compared whatever their names, and no oth
 }
 
 test "a review that's missing or someone else's can't be compared" with scenarios {
-  scenarios.run(main.main, () => {
+  with_server(() => {
     (ann, bo) = (sign_up("ann"), sign_up("bo"))
     (hers, his) = (submit(ann, three_auctions), submit(bo, three_auctions))
     unrelated = submit(bo, session_of(1))
@@ -120,7 +119,7 @@ fn link_after(page: Str, marker: Str) -> Text? {
 }
 
 test "a symbol's row links to its lines, with both sides' facts and the move" with scenarios {
-  scenarios.run(main.main, () => {
+  with_server(() => {
     ann = sign_up("ann")
     session = three_auctions.replace("A,", "A&B/<C>,")
     comparison = submit_both(ann, session, [("collar", "200"), ("tick", "0.005")])
@@ -139,7 +138,7 @@ test "a symbol's row links to its lines, with both sides' facts and the move" wi
 
 // Only one side has an event for each cancel, so the two timelines' pages end on different lines.
 test "following the links lists every differing line once, in the file's order" with scenarios {
-  scenarios.run(main.main, () => {
+  with_server(() => {
     ann = sign_up("ann")
     opening = "A,reference,,10,\nA,uncross,,,\nA,continuous,,,\nA,halt,,,\n"
     round = "A,buy,b,10,1\nA,sell,s,10,1\nA,cancel,b,,\nA,cancel,s,,\nA,reference,,10,\n"
@@ -162,7 +161,7 @@ test "following the links lists every differing line once, in the file's order" 
 // Each symbol has a rejection on one line before, and on two lines after.
 test "a comparison fills in live, and counts only the symbols that have finished on both sides"
     with scenarios {
-  scenarios.run(main.main, () => {
+  with_server(() => {
     ann = sign_up("ann")
     set_disk_fault(:slow(100ms))  // Otherwise a replay takes no simulated time.
     early = submit(ann, session_of(100))

@@ -1,13 +1,9 @@
-import server/scenarios { TestClient, kill, set_disk_fault, start, wait }
-import ./main
+import server/scenarios { TestClient, kill, set_disk_fault, start }
 import ./phases
 import ./scenes {
   comparison_of, finished_comparison, finished_page, rerun, reviews_in, rows_in, session_of,
-  sign_up, submit, three_auctions, until_mid_day, wider_set,
+  session_with, sign_up, submit, three_auctions, until_mid_day, wider_set, with_server,
 }
-
-// Makes a session of lines that are separated by spaces.
-fn session_with(lines: Str) -> Text { scenes.header + lines.replace(" ", "\n") }
 
 // Waits for the export, and returns the rows under its header.
 fn exported(client: TestClient, comparison: Str) -> List<Text> {
@@ -28,7 +24,7 @@ fn swapped(comparison: Str) -> Text {
 
 test "the export has a row for each line that a narrower collar changes, either way round"
     with scenarios {
-  scenarios.run(main.main, () => {
+  with_server(() => {
     ann = sign_up("ann")
     review = submit(ann, three_auctions)
     comparison = rerun(ann, review, "collar=200")
@@ -48,7 +44,7 @@ test "the export has a row for each line that a narrower collar changes, either 
 }
 
 test "one transition that's removed can change the lines after it" with scenarios {
-  scenarios.run(main.main, () => {
+  with_server(() => {
     ann = sign_up("ann")
     lines = "A,reference,,10.00, A,uncross,,,0 A,continuous,,, A,halt,,, A,buy,b1,10.00,100 "
       + "A,sell,s1,10.00,100 A,cancel,b1,,40 A,uncross,,10.00,60"
@@ -76,7 +72,7 @@ test "one transition that's removed can change the lines after it" with scenario
 
 test "the wider set removes a mid-day period's false rejections, even after a restart"
     with scenarios {
-  scenarios.run(main.main, () => {
+  with_server(() => {
     ann = sign_up("ann")
     lines = "{until_mid_day} A,buy,b1,10.00,100 A,sell,s1,10.00,100 A,cancel,b1,,40 A,continuous,,,"
     review = submit(ann, session_with(lines))
@@ -101,7 +97,7 @@ test "the wider set removes a mid-day period's false rejections, even after a re
 }
 
 test "the wider set changes nothing for imbalance periods that follow a pre-open" with scenarios {
-  scenarios.run(main.main, () => {
+  with_server(() => {
     ann = sign_up("ann")
     lines = "A,reference,,10.00, A,buy,b1,10.00,50 A,sell,s1,10.00,50 A,imbalance,,, "
       + "A,uncross,,10.00,50 A,continuous,,, A,pre_open,,, A,buy,b2,10.05,20 A,sell,s2,10.05,20 "
@@ -120,7 +116,7 @@ test "the wider set changes nothing for imbalance periods that follow a pre-open
 
 test "under another tick, the same amount isn't a difference, and nor is the price of 0 shares"
     with scenarios {
-  scenarios.run(main.main, () => {
+  with_server(() => {
     ann = sign_up("ann")
     lines = "A,reference,,10.00, A,buy,b1,11.00,100 A,sell,s1,10.10,100 A,buy,b2,10.10,50 "
       + "A,uncross,,10.15,100 B,reference,,10.00, B,buy,b1,10.10,5 B,sell,s1,10.10,5 "
@@ -135,7 +131,7 @@ test "under another tick, the same amount isn't a difference, and nor is the pri
 }
 
 test "a price can differ with no rejection, and half a basis point is rounded up" with scenarios {
-  scenarios.run(main.main, () => {
+  with_server(() => {
     ann = sign_up("ann")
     lines = "A,reference,,200.00, A,buy,b1,201.00,100 A,sell,s1,199.00,100 A,buy,b2,200.00,50 "
       + "A,uncross,,,"
@@ -150,7 +146,7 @@ test "a price can differ with no rejection, and half a basis point is rounded up
 
 test "rows go by symbol in byte order and then by line, and a symbol is written exactly"
     with scenarios {
-  scenarios.run(main.main, () => {
+  with_server(() => {
     ann = sign_up("ann")
     symbols: List<Text> = ["a", "S9", "S10", "B", `"A,""B"`, "=1", "A", "B"]
     review = submit(ann, session_with(symbols.map(symbol => "{symbol},imbalance,,,").join(" ")))
@@ -161,7 +157,7 @@ test "rows go by symbol in byte order and then by line, and a symbol is written 
 }
 
 test "a symbol that looks like a formula is written exactly too" with scenarios {
-  scenarios.run(main.main, () => {
+  with_server(() => {
     ann = sign_up("ann")
     review = submit(ann, session_with("=1+1,halt,,,"))
     expect exported(ann, rerun(ann, review, "transitions=uncross>continuous"))
@@ -170,7 +166,7 @@ test "a symbol that looks like a formula is written exactly too" with scenarios 
 }
 
 test "the export is refused until both reviews have finished" with scenarios {
-  scenarios.run(main.main, () => {
+  with_server(() => {
     ann = sign_up("ann")
     review = submit(ann, session_of(50))
     _ = finished_page(ann, review)

@@ -3,16 +3,14 @@ import multipart
 import tasks
 import server/access_test { Customer }
 import server/request_search
-import server/two_worlds
 import server/scenarios {
-  Reply, TestClient, anonymous, as_user, becomes_true, day, kill, set_disk_fault, start, wait,
+  TestClient, anonymous, becomes_true, day, kill, set_disk_fault, start, wait,
 }
+import server/two_worlds
 import ./scenes {
-  finished_comparison, rerun, reviews_in, finished_page, header, log_in, send_form, session_of,
-  sign_up, submit, upload,
+  finished_comparison, finished_page, header, log_in, rerun, review_count, reviews_in, send_form,
+  session_of, sign_up, submit, upload, with_server,
 }
-
-fn with_server(scenario: fn()) { scenarios.run(main, scenario) }
 
 test "the list of reviews is only for someone who has signed in" with scenarios {
   with_server(() => {
@@ -144,7 +142,7 @@ test "an upload is kept with its review, once, until that's deleted" with scenar
 
     kill()
     start([])
-    expect ann.get("/reviews").body.count("monday.csv") == 2
+    expect review_count(ann) == 2
     expect ann.get("{review}/session").body == session
 
     expect ann.post("{review}/delete", "", :form).status() == 303
@@ -171,7 +169,7 @@ test "an upload with a bad line or bad rules is refused, and nothing is kept" wi
       expect refused.status() == 400 and refused.contains(reason)
     }
 
-    expect not ann.get("/reviews").contains("monday.csv")
+    expect review_count(ann) == 0
   })
 }
 
@@ -180,7 +178,7 @@ test "a cancel's quantity that can't be read refuses the upload" with scenarios 
     (ann, quantity) = (sign_up("ann"), each("0", "-5", "abc", "1000000000001"))
     refused = upload(ann, "{header}A,buy,b1,10.00,100\nA,cancel,b1,,{quantity}\n")
     expect refused.status() == 400 and refused.contains("Line 3: the quantity isn't")
-    expect not ann.get("/reviews").contains("monday.csv")
+    expect review_count(ann) == 0
   })
 }
 
@@ -230,7 +228,7 @@ test "whatever is sent with an upload or a rerun is either used or refused" with
       expect finished_page(ann, review).contains(shown)
     } else {
       expect reply.status() == 400
-      expect ann.get("/reviews").body.count("monday.csv") == if is_rerun { 1 } else { 0 }
+      expect review_count(ann) == if is_rerun { 1 } else { 0 }
     }
   })
 }

@@ -1,29 +1,15 @@
 import multipart
 import random
 import tasks
-import server/scenarios { TestClient, anonymous, day, kill, set_disk_fault, start, wait }
-import ./main
+import server/scenarios { anonymous, day, kill, start, wait }
 import ./scenes {
-  comparison_of, finished_comparison, finished_page, rerun, reviews_in, rows_in, send_form, sign_up,
-  submit, three_auctions,
-}
-
-fn review_count(client: TestClient) -> Int { client.get("/reviews").body.count("monday.csv") }
-
-// All that a finished review reports, without the links that name it.
-fn report_at(client: TestClient, review: Str) -> List<Text> {
-  page = finished_page(client, review)
-  var rows = rows_in(page, "Symbols") + rows_in(page, "Rejections")
-  for symbol in ["A", "B", "C"] {
-    rows += rows_in(client.get("{review}/timeline?symbol={symbol}").body, "Timeline")
-  }
-
-  rows
+  comparison_of, example, finished_comparison, header, report_at, rerun, review_count, reviews_in,
+  rows_in, send_form, sign_up, submit, three_auctions, with_server,
 }
 
 test "the form has the review's own rules, and stays as it is while the page fills in"
     with scenarios {
-  scenarios.run(main.main, () => {
+  with_server(() => {
     ann = sign_up("ann")
     fields = [("collar", "123"), ("tick", "0.050"), ("transitions", "halt>uncross\npre_open>halt")]
     review = submit(ann, three_auctions, fields)
@@ -38,7 +24,7 @@ test "the form has the review's own rules, and stays as it is while the page fil
 }
 
 test "both forms mention the mid-day transitions, and neither fills them in" with scenarios {
-  scenarios.run(main.main, () => {
+  with_server(() => {
     ann = sign_up("ann")
     page = ann.get(if each(true, false) { "/reviews" } else { submit(ann, three_auctions) }).body
     for move in ["continuous&gt;imbalance", "imbalance&gt;continuous"] {
@@ -50,7 +36,7 @@ test "both forms mention the mid-day transitions, and neither fills them in" wit
 // None of the first review's rules is a default, so a field that's left out has to come from it.
 test "a rerun is an upload of the same file and name, under the rules that it changes"
     with scenarios {
-  scenarios.run(main.main, () => {
+  with_server(() => {
     (ann, bo) = (sign_up("ann"), sign_up("bo"))
     var rules = [("collar", "300"), ("tick", "0.05"), ("transitions", "pre_open>uncross")]
     before = submit(ann, three_auctions, rules, name: "friday.csv")
@@ -69,10 +55,10 @@ test "a rerun is an upload of the same file and name, under the rules that it ch
 }
 
 test "a long file is rerun byte for byte, after a restart and from a rerun too" with scenarios {
-  scenarios.run(main.main, () => {
+  with_server(() => {
     ann = sign_up("ann")
     lines = List.filled_by(300, i => "A,cancel,{"é".repeat(300)}{i},,\r\n")
-    session = scenes.header + lines.join("")
+    session = header + lines.join("")
     var review = submit(ann, session)
     for collar in 1..=2 {
       kill()
@@ -84,7 +70,7 @@ test "a long file is rerun byte for byte, after a restart and from a rerun too" 
 }
 
 test "a rerun with no fields adds no review, and compares the review with itself" with scenarios {
-  scenarios.run(main.main, () => {
+  with_server(() => {
     ann = sign_up("ann")
     review = submit(ann, three_auctions)
     itself = comparison_of(review, review)
@@ -96,17 +82,17 @@ test "a rerun with no fields adds no review, and compares the review with itself
 }
 
 test "the same transitions in another order lead to the same review" with scenarios {
-  scenarios.run(main.main, () => {
+  with_server(() => {
     ann = sign_up("ann")
     (first, second) = ("pre_open>halt halt>uncross", "halt>uncross pre_open>halt")
-    review = submit(ann, scenes.example, [("transitions", first)])
-    expect submit(ann, scenes.example, [("transitions", second)]) == review
+    review = submit(ann, example, [("transitions", first)])
+    expect submit(ann, example, [("transitions", second)]) == review
     expect rerun(ann, review, "transitions={second.percent_encode()}")
       == comparison_of(review, review)
     expect review_count(ann) == 1
 
-    expect submit(ann, scenes.example, [("transitions", "pre_open>halt")]) != review
-    expect submit(ann, scenes.example, [("transitions", first)], name: "friday.csv") != review
+    expect submit(ann, example, [("transitions", "pre_open>halt")]) != review
+    expect submit(ann, example, [("transitions", first)], name: "friday.csv") != review
   })
 }
 
@@ -126,7 +112,7 @@ fn random_spelling(edit rng: random.Rng, rules: Int) -> List<(Text, Text)> {
 }
 
 test "uploads and reruns share a review exactly when their rules mean the same" with scenarios {
-  scenarios.run(main.main, () => {
+  with_server(() => {
     ann = sign_up("ann")
     first = submit(ann, three_auctions)
     var rng = random.new(each(0..3)), reviews = Map<Int, Text>()
@@ -155,7 +141,7 @@ test "uploads and reruns share a review exactly when their rules mean the same" 
 }
 
 test "a rerun that's refused says why, and adds no review" with scenarios {
-  scenarios.run(main.main, () => {
+  with_server(() => {
     ann = sign_up("ann")
     path = "{submit(ann, three_auctions)}/rerun"
     for (fields, reason) in [
@@ -178,10 +164,10 @@ test "a rerun that's refused says why, and adds no review" with scenarios {
 }
 
 test "a rule in the address is refused, and the same rule in the form is used" with scenarios {
-  scenarios.run(main.main, () => {
+  with_server(() => {
     ann = sign_up("ann")
-    review = submit(ann, scenes.example)
-    session: multipart.Part = :file("session", "monday.csv", "text/csv", scenes.example)
+    review = submit(ann, example)
+    session: multipart.Part = :file("session", "monday.csv", "text/csv", example)
     for refused in [
       ann.call_with_bytes("POST", "{review}/rerun?collar=1000", []),
       ann.post("{review}/rerun?collar=1000", "tick=0.01", :form),
@@ -199,7 +185,7 @@ test "a rule in the address is refused, and the same rule in the form is used" w
 }
 
 test "nobody else can rerun a review, even if they have the same file" with scenarios {
-  scenarios.run(main.main, () => {
+  with_server(() => {
     (ann, bo) = (sign_up("ann"), sign_up("bo"))
     (hers, _) = (submit(ann, three_auctions), submit(bo, three_auctions))
     expect bo.post("{hers}/rerun", each("collar=200", "colar=200", ""), :form).status() == 404
@@ -209,7 +195,7 @@ test "nobody else can rerun a review, even if they have the same file" with scen
 }
 
 test "deleting either review leaves the other whole, even after a restart" with scenarios {
-  scenarios.run(main.main, () => {
+  with_server(() => {
     ann = sign_up("ann")
     comparison = rerun(ann, submit(ann, three_auctions), "collar=200")
     (before, after) = reviews_in(comparison)
@@ -229,7 +215,7 @@ test "deleting either review leaves the other whole, even after a restart" with 
 
 test "reruns that race each other and a delete make one whole review, or get a 404" with scenarios {
   set_time_limit(5m)
-  scenarios.run(main.main, () => {
+  with_server(() => {
     (ann, bo) = (sign_up("ann"), sign_up("bo"))
     expected = report_at(bo, submit(bo, three_auctions, [("collar", "200")]))
     before = submit(ann, three_auctions)
@@ -251,7 +237,7 @@ test "reruns that race each other and a delete make one whole review, or get a 4
 
 test "whatever fails, a rerun gets its whole report, and a retry doesn't repeat it" with scenarios {
   set_time_limit(5m)
-  scenarios.run(main.main, () => {
+  with_server(() => {
     (ann, bo) = (sign_up("ann"), sign_up("bo"))
     expected = report_at(bo, submit(bo, three_auctions, [("collar", "200")]))
     before = submit(ann, three_auctions)

@@ -1,8 +1,8 @@
 import server/scenarios { TestClient, set_disk_fault }
-import ./main
 import ./phases
 import ./scenes {
-  finished_page, header, rows_in, session_of, sign_up, submit, until_mid_day, upload, wider_set,
+  finished_page, header, results_at, review_count, rows_in, session_of, session_with, sign_up,
+  submit, until_mid_day, upload, wider_set, with_server,
 }
 
 // 50 match from 9.50 to 10.60, with no imbalance from 10.30 to 10.59.
@@ -19,7 +19,7 @@ fn opening(symbol: Str, print: Str) -> Text {
 }
 
 test "the results list each rejection with its message and the rule that it broke" with scenarios {
-  scenarios.run(main.main, () => {
+  with_server(() => {
     prints = [
       ("A", "10.30,50"),
       ("B", "11.01,"),
@@ -63,7 +63,7 @@ test "the results list each rejection with its message and the rule that it brok
 }
 
 test "the proposed rules decide what's rejected" with scenarios {
-  scenarios.run(main.main, () => {
+  with_server(() => {
     (ann, session) = (sign_up("ann"), header + opening("A", "10.30,") + "A,continuous,,,")
     for (fields, rejected) in [
       (("collar", "300"), ""),
@@ -81,7 +81,7 @@ test "the proposed rules decide what's rejected" with scenarios {
 // Replays one symbol's lines, which are separated by spaces. Returns its last uncross, and then the
 // line and the rule of each rejection.
 fn outcome_of(client: TestClient, lines: Str, fields: [(Str, Str)] = []) -> List<Text> {
-  page = finished_page(client, submit(client, header + lines.replace(" ", "\n"), fields))
+  page = finished_page(client, submit(client, session_with(lines), fields))
   var outcome: List<Text> = [rows_in(page, "Symbols")[0].split_text(" | ").list()[4]]
   if page.contains("<p>None.</p>") { return outcome }
 
@@ -94,7 +94,7 @@ fn outcome_of(client: TestClient, lines: Str, fields: [(Str, Str)] = []) -> List
 }
 
 test "a partial cancel leaves the rest of the order to trade" with scenarios {
-  scenarios.run(main.main, () => {
+  with_server(() => {
     lines = "A,reference,,10.00, A,buy,b1,10.00,100 A,sell,s1,10.00,100 A,cancel,b1,,40 "
       + "A,uncross,,10.00,60"
     expect outcome_of(sign_up("ann"), lines) == ["60 at 10.00"]
@@ -102,7 +102,7 @@ test "a partial cancel leaves the rest of the order to trade" with scenarios {
 }
 
 test "an order keeps its place after a partial cancel" with scenarios {
-  scenarios.run(main.main, () => {
+  with_server(() => {
     lines = "A,reference,,10.00, A,buy,b1,10.00,100 A,buy,b2,10.00,100 A,cancel,b1,,40 "
       + "A,sell,s1,10.00,60 A,uncross,,10.00,60 A,cancel,b1,, A,cancel,b2,,"
     expect outcome_of(sign_up("ann"), lines)
@@ -111,7 +111,7 @@ test "an order keeps its place after a partial cancel" with scenarios {
 }
 
 test "a cancel of all that's left, or more, removes the order and isn't rejected" with scenarios {
-  scenarios.run(main.main, () => {
+  with_server(() => {
     lines = "A,buy,b1,10.00,100 A,cancel,b1,,100 A,cancel,b1,, "
       + "A,buy,b2,10.00,100 A,cancel,b2,,150 A,cancel,b2,,1"
     expect outcome_of(sign_up("ann"), lines)
@@ -122,7 +122,7 @@ test "a cancel of all that's left, or more, removes the order and isn't rejected
 const lone_bid = "A,reference,,10.00, A,buy,b1,10.00,100"
 
 test "an uncross may say that nothing traded, if nothing can match in the collar" with scenarios {
-  scenarios.run(main.main, () => {
+  with_server(() => {
     ann = sign_up("ann")
     expect outcome_of(ann, "{lone_bid} A,uncross,,,0") == ["0 at 10.01"]
     expect outcome_of(ann, "{lone_bid} A,sell,s1,10.00,30 A,uncross,,,0")
@@ -130,14 +130,14 @@ test "an uncross may say that nothing traded, if nothing can match in the collar
     expect outcome_of(ann, "{lone_bid} A,uncross,,10.00,0")
       == ["0 at 10.01", "4: A tie goes to the smaller imbalance"]
 
-    refused = upload(ann, header + "{lone_bid} A,uncross,,,30".replace(" ", "\n"))
+    refused = upload(ann, session_with("{lone_bid} A,uncross,,,30"))
     expect refused.status() == 400 and refused.contains("Line 4: ")
   })
 }
 
 test "if something could have traded, the rejection says how much and at what price"
     with scenarios {
-  scenarios.run(main.main, () => {
+  with_server(() => {
     (ann, session) = (sign_up("ann"), header + opening("A", ",0"))
     expect rows_in(finished_page(ann, submit(ann, session)), "Rejections") == [
       "A | 7 | A,uncross,,,0 | All that can match at the price is matched | At 10.30, 50 would buy and 50 would sell, so 50 match.",
@@ -146,19 +146,19 @@ test "if something could have traded, the rejection says how much and at what pr
 }
 
 test "a file that's sent again with another tick is replayed under that tick" with scenarios {
-  scenarios.run(main.main, () => {
+  with_server(() => {
     ann = sign_up("ann")
     lines = "A,reference,,10.00, A,buy,b1,11.00,100 A,sell,s1,10.10,100 A,buy,b2,10.10,50 "
       + "A,uncross,,10.15,100"
     expect outcome_of(ann, lines, [("tick", "0.05")]) == ["100 at 10.15"]
     expect outcome_of(ann, lines, [("tick", "0.01")])
       == ["100 at 10.11", "6: A further tie goes to the price nearest the reference"]
-    expect ann.get("/reviews").body.count("monday.csv") == 2
+    expect review_count(ann) == 2
   })
 }
 
 test "following the links lists every rejection once, however many there are" with scenarios {
-  scenarios.run(main.main, () => {
+  with_server(() => {
     ann = sign_up("ann")
     var path =
       submit(ann, header + "A&B/C,cancel,x,,\n".repeat(1_700) + "Z,cancel,x,,\n".repeat(900))
@@ -176,7 +176,7 @@ test "following the links lists every rejection once, however many there are" wi
 }
 
 test "the page is told as symbols finish, and fills in" with scenarios {
-  scenarios.run(main.main, () => {
+  with_server(() => {
     ann = sign_up("ann")
     set_disk_fault(:slow(100ms))  // Otherwise a replay takes no simulated time.
     review = submit(ann, session_of(100))
@@ -205,38 +205,32 @@ test "the page is told as symbols finish, and fills in" with scenarios {
 
 // Uploads a session with these lines from line 6 on, and returns the path of its review.
 fn submit_mid_day(client: TestClient, lines: Str, transitions: Str = wider_set) -> Text {
-  session = header + "{until_mid_day} {lines}".replace(" ", "\n")
+  session = session_with("{until_mid_day} {lines}")
   submit(client, session, [("transitions", transitions)])
-}
-
-// Returns the row of a review's one symbol, and then those of its rejections.
-fn results_of(client: TestClient, review: Str) -> List<Text> {
-  page = finished_page(client, review)
-  rows_in(page, "Symbols") + rows_in(page, "Rejections")
 }
 
 const crossed_orders = "A,buy,b1,10.10,100 A,sell,s1,10.00,60"
 
 test "orders are held in a mid-day period, and match when continuous trading resumes"
     with scenarios {
-  scenarios.run(main.main, () => {
+  with_server(() => {
     ann = sign_up("ann")
     review = submit_mid_day(ann, "{crossed_orders} A,continuous,,,")
-    expect results_of(ann, review) == ["A | 7 | continuous | 1 | 0 at 10.00 | 60 | 0"]
+    expect results_at(ann, review) == ["A | 7 | continuous | 1 | 0 at 10.00 | 60 | 0"]
     expect rows_in(ann.get("{review}/timeline?symbol=A").body, "Timeline")[3..] == [
       "5 | A,imbalance,,, | continuous → imbalance |  |",
       "8 | A,continuous,,, | imbalance → continuous |  |",
     ]
 
-    expect results_of(ann, submit_mid_day(ann, crossed_orders))
+    expect results_at(ann, submit_mid_day(ann, crossed_orders))
       == ["A | 6 | imbalance | 1 | 0 at 10.00 | 0 | 0"]
   })
 }
 
 test "with only the move into a mid-day period, trading doesn't resume" with scenarios {
-  scenarios.run(main.main, () => {
+  with_server(() => {
     (ann, moves) = (sign_up("ann"), "{phases.standard_transitions} continuous>imbalance")
-    expect results_of(ann, submit_mid_day(ann, "{crossed_orders} A,continuous,,,", moves)) == [
+    expect results_at(ann, submit_mid_day(ann, "{crossed_orders} A,continuous,,,", moves)) == [
       "A | 7 | imbalance | 1 | 0 at 10.00 | 0 | 1",
       "A | 8 | A,continuous,,, | Only declared transitions are allowed | There's no transition from imbalance to continuous.",
     ]
@@ -244,10 +238,10 @@ test "with only the move into a mid-day period, trading doesn't resume" with sce
 }
 
 test "what's left of a held market order expires when trading resumes" with scenarios {
-  scenarios.run(main.main, () => {
+  with_server(() => {
     (ann, lines) =
       (sign_up("ann"), "A,buy,m1,,100 A,sell,s1,10.05,30 A,continuous,,, A,cancel,m1,,")
-    expect results_of(ann, submit_mid_day(ann, lines)) == [
+    expect results_at(ann, submit_mid_day(ann, lines)) == [
       "A | 8 | continuous | 1 | 0 at 10.00 | 30 | 1",
       "A | 9 | A,cancel,m1,, | Only an open order can be canceled | The order was never placed, or has filled, expired or been canceled in this replay.",
     ]
@@ -255,15 +249,15 @@ test "what's left of a held market order expires when trading resumes" with scen
 }
 
 test "a mid-day period leads to an uncross only through a halt" with scenarios {
-  scenarios.run(main.main, () => {
+  with_server(() => {
     (ann, orders) = (sign_up("ann"), "A,buy,b1,10.20,100 A,sell,s1,10.10,100")
     reopening = "A,uncross,,10.10,100 A,continuous,,,"
     halted = submit_mid_day(ann, "{orders} A,halt,,, A,imbalance,,, {reopening}")
-    expect results_of(ann, halted) == ["A | 10 | continuous | 2 | 100 at 10.10 | 0 | 0"]
+    expect results_at(ann, halted) == ["A | 10 | continuous | 2 | 100 at 10.10 | 0 | 0"]
     expect rows_in(ann.get("{halted}/timeline?symbol=A").body, "Timeline")[6]
       .starts_with("10 | A,uncross,,10.10,100 | imbalance → uncross | 100 at 10.10 in")
 
-    expect results_of(ann, submit_mid_day(ann, "{orders} {reopening}")) == [
+    expect results_at(ann, submit_mid_day(ann, "{orders} {reopening}")) == [
       "A | 8 | continuous | 1 | 0 at 10.00 | 100 | 1",
       "A | 8 | A,uncross,,10.10,100 | Continuous trading needs a halt or a pre-open before an uncross | This imbalance period interrupted continuous trading, with no halt or pre-open since.",
     ]

@@ -1,10 +1,32 @@
 // What the tests of the whole server share.
 import multipart
 import server/scenarios { Reply, TestClient, anonymous, as_user, becomes_true }
+import ./main
 import ./phases
+
+// Runs a scene against the real server, on a simulated network, disk and clock.
+pub fn with_server(scene: fn()) { scenarios.run(main.main, scene) }
+
+// ## Sessions
 
 pub const header = "symbol,type,order,price,quantity\n"
 pub const example: Str = embed "../example.csv"
+
+// Makes a session of lines that are separated by spaces.
+pub fn session_with(lines: Str) -> Text { header + lines.replace(" ", "\n") }
+
+// A session in which each of `count` symbols has one rejection.
+pub fn session_of(count: Int) -> Text {
+  header + List.filled_by(count, i => "S{i},halt,,,\nS{i},continuous,,,\n").join("")
+}
+
+// The standard transitions, with both moves of a mid-day imbalance period.
+pub const wider_set = phases.standard_transitions + " continuous>imbalance imbalance>continuous"
+
+// Lines 2 to 5 of a session, separated by spaces, which end as such a period begins.
+pub const until_mid_day = "A,reference,,10.00, A,uncross,,,0 A,continuous,,, A,imbalance,,,"
+
+// ## Signing in and uploading
 
 pub fn sign_up(name: Str) -> TestClient {
   as_user(name).with_login(anonymous().post("/join", "name={name}&password={name}+password", :form))
@@ -43,16 +65,13 @@ pub fn submit(
   reply.header("location")
 }
 
-// A session in which each of `count` symbols has one rejection.
-pub fn session_of(count: Int) -> Text {
-  header + List.filled_by(count, i => "S{i},halt,,,\nS{i},continuous,,,\n").join("")
+// ## Reading the pages
+
+pub fn review_count(client: TestClient) -> Int {
+  list = client.get("/reviews")
+  expect list.status() == 200
+  list.body.count("<a href=\"/reviews/")
 }
-
-// The standard transitions, with both moves of a mid-day imbalance period.
-pub const wider_set = phases.standard_transitions + " continuous>imbalance imbalance>continuous"
-
-// Lines 2 to 5 of a session, separated by spaces, which end as such a period begins.
-pub const until_mid_day = "A,reference,,10.00, A,uncross,,,0 A,continuous,,, A,imbalance,,,"
 
 // Waits until every symbol has been replayed, and returns the results page.
 pub fn finished_page(client: TestClient, path: Str) -> Text {
@@ -60,6 +79,27 @@ pub fn finished_page(client: TestClient, path: Str) -> Text {
   reply = client.get(path)
   expect reply.status() == 200
   reply.body
+}
+
+// Waits for a review, and returns the rows of its symbols and then those of its rejections.
+pub fn results_at(client: TestClient, review: Str) -> List<Text> {
+  results_in(finished_page(client, review))
+}
+
+fn results_in(page: Str) -> List<Text> { rows_in(page, "Symbols") + rows_in(page, "Rejections") }
+
+// Waits for a review, and returns all that it reports, without the links that name it. That's its
+// totals, its results and each symbol's timeline.
+pub fn report_at(client: TestClient, review: Str) -> List<Text> {
+  page = finished_page(client, review)
+  totals = (page.cut_text("</progress>").1 else panic("the page has totals")).cut('<').0
+  var report = results_in(page) + [totals]
+  for row in rows_in(page, "Symbols") {
+    symbol = row.cut_text(" | ").0.percent_encode()
+    report += rows_in(client.get("{review}/timeline?symbol={symbol}").body, "Timeline")
+  }
+
+  report
 }
 
 // Returns the rows of the table under a heading, as a reader sees them, with " | " between cells.

@@ -1,9 +1,8 @@
 import server/scenarios
-import ./main
-import ./scenes { finished_page, header, rows_in, sign_up, submit }
+import ./scenes { finished_page, header, rows_in, sign_up, submit, with_server }
 
 test "a symbol's report shows its states, prices and rejections in order" with scenarios {
-  scenarios.run(main.main, () => {
+  with_server(() => {
     ann = sign_up("ann")
     review = submit(
       ann,
@@ -31,7 +30,7 @@ test "a symbol's report shows its states, prices and rejections in order" with s
 }
 
 test "a long timeline comes in pages, and an empty one has a page too" with scenarios {
-  scenarios.run(main.main, () => {
+  with_server(() => {
     ann = sign_up("ann")
     review = submit(ann, header + "A,reference,,1,\n".repeat(501) + "B,buy,a,1,1")
     _ = finished_page(ann, review)

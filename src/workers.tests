@@ -1,7 +1,6 @@
 // A review gets its whole report, and always the same one, whatever happens on the way.
-import server/scenarios { TestClient, kill, power_loss, set_disk_fault, start, wait }
-import ./main
-import ./scenes { finished_page, rows_in, session_of, sign_up, submit, upload }
+import server/scenarios { kill, power_loss, set_disk_fault, start, wait }
+import ./scenes { report_at, review_count, session_of, sign_up, submit, upload, with_server }
 
 fn traded_session(symbol_count: Int) -> Text {
   session_of(symbol_count) + """
@@ -12,18 +11,10 @@ fn traded_session(symbol_count: Int) -> Text {
     """
 }
 
-// All that a finished review reports, without the links that name it.
-fn report_at(client: TestClient, review: Str) -> List<Text> {
-  page = finished_page(client, review)
-  totals = (page.cut_text("</progress>").1 else panic("the page has totals")).cut('<').0
-  timeline = client.get("{review}/timeline?symbol=S0").body
-  rows_in(page, "Symbols") + rows_in(page, "Rejections") + rows_in(timeline, "Timeline") + [totals]
-}
-
 test "uploads that are replayed at the same time, in any order, get the same report"
     with scenarios {
   set_time_limit(5m)
-  scenarios.run(main.main, () => {
+  with_server(() => {
     (ann, bo, cy) = (sign_up("ann"), sign_up("bo"), sign_up("cy"))
     expected = report_at(ann, submit(ann, traded_session(3)))
     reports = simulate(only: [], () => {
@@ -31,7 +22,7 @@ test "uploads that are replayed at the same time, in any order, get the same rep
     })
 
     expect reports.all(report => report == expected)
-    expect bo.get("/reviews").body.count("monday.csv") == 1
+    expect review_count(bo) == 1
   })
 }
 
@@ -39,7 +30,7 @@ test "uploads that are replayed at the same time, in any order, get the same rep
 test "whatever fails, an accepted upload gets its report, and a retry doesn't repeat it"
     with scenarios {
   set_time_limit(5m)
-  scenarios.run(main.main, () => {
+  with_server(() => {
     (ann, bo) = (sign_up("ann"), sign_up("bo"))
     expected = report_at(ann, submit(ann, traded_session(2)))
     reply = simulate(() => {
@@ -53,12 +44,12 @@ test "whatever fails, an accepted upload gets its report, and a retry doesn't re
     review = submit(bo, traded_session(2))
     expect report_at(bo, review) == expected
     expect bo.get("{review}/session").body == traded_session(2)
-    expect bo.get("/reviews").body.count("monday.csv") == 1
+    expect review_count(bo) == 1
   })
 }
 
 test "a review that's cut off halfway is finished later" with scenarios {
-  scenarios.run(main.main, () => {
+  with_server(() => {
     (ann, bo) = (sign_up("ann"), sign_up("bo"))
     expected = report_at(ann, submit(ann, traded_session(40)))
     set_disk_fault(:slow(100ms))
@@ -91,7 +82,7 @@ test "a review that's cut off halfway is finished later" with scenarios {
 }
 
 test "a review that's deleted while it runs doesn't come back" with scenarios {
-  scenarios.run(main.main, () => {
+  with_server(() => {
     ann = sign_up("ann")
     set_disk_fault(:slow(100ms))
     review = submit(ann, session_of(40))
@@ -99,7 +90,7 @@ test "a review that's deleted while it runs doesn't come back" with scenarios {
     expect statuses.sorted() == [303, 404]
 
     wait(10m)
-    expect ann.get(review).status() == 404 and not ann.get("/reviews").contains("monday.csv")
+    expect ann.get(review).status() == 404 and review_count(ann) == 0
   })
 }
 
