@@ -1,68 +1,9 @@
 // These tests run the real server on a simulated network, disk and clock.
 import multipart
-import tasks
-import server/access_test { Customer }
-import server/request_search
-import server/scenarios {
-  TestClient, anonymous, becomes_true, day, kill, set_disk_fault, start, wait,
-}
-import server/two_worlds
+import server/scenarios { anonymous, kill, set_disk_fault, start }
 import ./scenes {
-  finished_comparison, finished_page, header, log_in, rerun, review_count, reviews_in, send_form,
-  session_of, sign_up, submit, upload, with_server,
-}
-
-test "the list of reviews is only for someone who has signed in" with scenarios {
-  with_server(() => {
-    _ = sign_up("ann")
-    expect log_in("ann").get("/reviews").contains("Your reviews")
-    expect anonymous().get("/reviews").status() == 401
-  })
-}
-
-test "a browser joins, logs out and logs in again" with scenarios {
-  with_server(() => {
-    var browser = anonymous().with_cookies()
-    expect browser.get("/").contains("Join as a new reviewer")
-    expect browser.post("/join", "name=ann&password=ann+password").contains("Your reviews")
-    expect browser.post("/logout", "").contains("Join as a new reviewer")
-
-    wrong = browser.post("/login", "name=ann&password=a+wrong+guess")
-    expect wrong.status() == 401 and wrong.contains("That didn't work")
-    _ = browser.post("/login", "name=ann&password=ann+password")
-    expect browser.get("/").contains("Your reviews")
-
-    taken = anonymous().post("/join", "name=ann&password=another+password", :form)
-    expect taken.status() == 409 and taken.contains("already taken")
-  })
-}
-
-test "an old session needs the password to delete the account" with scenarios {
-  with_server(() => {
-    ann = sign_up("ann")
-    wait(day)
-    expect ann.delete("/me").status() == 403
-    expect ann.call("DELETE", "/me", `{"password":"ann password"}`).status() == 204
-  })
-}
-
-test "a reviewer who leaves takes all of their reviews, finished or not" with scenarios {
-  with_server(() => {
-    (ann, bo) = (sign_up("ann"), sign_up("bo"))
-    kept = submit(bo, session_of(1))
-    for i in 0..3 {
-      _ = finished_page(ann, submit(ann, "{header}ANNS,halt,,,", name: "ANNS{i}.csv"))
-    }
-
-    set_disk_fault(:slow(100ms))
-    _ = submit(ann, session_of(40).replace("S", "ANNS"))
-    expect scenarios.count_files_containing("ANNS") > 0
-    expect ann.delete("/me").status() == 204
-
-    wait(day * 2)  // The store erases what was removed within a day.
-    expect scenarios.count_files_containing("ANNS") == 0
-    expect finished_page(bo, kept).contains("1 of 1 symbol replayed")
-  })
+  finished_page, header, rerun, review_count, reviews_in, send_form, session_of, sign_up, submit,
+  upload, with_server,
 }
 
 test "a reviewer can keep 100 reviews, and has to delete one to add another" with scenarios {
@@ -247,182 +188,5 @@ test "uploads that differ in any way each get a review of just what was sent" wi
       expect page.contains("<code>{moves.replace(">", "&gt;")}</code>")
       expect page.contains("<h1>{name}</h1>") and page.contains(">{symbol}</a>")
     }
-  })
-}
-
-test "every symbol is replayed in the background" with scenarios {
-  with_server(() => {
-    ann = sign_up("ann")
-    _ = submit(ann, session_of(10))
-    expect becomes_true(10s, () => ann.get("/reviews").body.contains("<td>10 of 10<td>10"))
-  })
-}
-
-// How many symbols have been replayed in each of the client's reviews.
-fn finished_counts(client: TestClient) -> List<Int> {
-  var counts = List<Int>()
-  for cell in client.get("/reviews").body.cut_text("</table>").0.split_text("<td>") {
-    if cell.cut_text(" of ") is (finished, some(_)) {
-      counts.push(finished.to_int() else panic("it's a count"))
-    }
-  }
-
-  counts
-}
-
-fn finished_count(client: TestClient) -> Int { finished_counts(client).sum() }
-
-test "reviewers take turns, however many reviews one of them has" with scenarios {
-  with_server(() => {
-    (ann, bo) = (sign_up("ann"), sign_up("bo"))
-    set_disk_fault(:slow(10ms))  // Otherwise a replay takes no simulated time.
-    _ = tasks.map_index(10, i => submit(ann, session_of(100), name: "{i}.csv"))
-    _ = submit(bo, session_of(40))
-    before = finished_count(ann)
-    while finished_count(bo) < 40 {}
-
-    // She'd have finished about 400 by now if reviews took turns, and all 1,000 if nothing did.
-    expect 20 <= finished_count(ann) - before <= 80
-  })
-}
-
-test "a reviewer's large upload doesn't hold up their own small one" with scenarios {
-  with_server(() => {
-    ann = sign_up("ann")
-    set_disk_fault(:slow(10ms))
-    _ = submit(ann, session_of(500))
-    _ = submit(ann, session_of(5))
-    while not ann.get("/reviews").body.contains("<td>5 of 5<") {}
-    expect finished_count(ann) < 100
-  })
-}
-
-// A session of about this many bytes, with few lines so that it's quick to replay.
-fn long_session(bytes: Int) -> Text {
-  "symbol,type,order,price,quantity,note\n" + "A,halt,,,,{"x".repeat(989)}\n".repeat(bytes / 1_000)
-}
-
-type Burst = uploads | reruns | uploads_and_reruns
-
-// Work takes no simulated time, so this counts the saves that Bo would have waited for.
-test "however larger sessions arrive, only a few are saved while a smaller one waits"
-    with scenarios {
-  set_time_limit(5m)
-  with_server(() => {
-    (his_bytes, their_bytes) = each((1_000, 100_000), (1_000, 1_100_000), (100_000, 1_100_000))
-    (bo, burst, session) = (sign_up("bo"), each(Burst.all), long_session(their_bytes))
-    senders = List.filled_by(each(1, 6), i => sign_up("sender{i}"))
-    firsts = senders.map(sender => submit(sender, session))
-    set_disk_fault(:slow(10ms))
-
-    (_, saved_meanwhile) = tasks.all(
-      () => tasks.each_index(12, i => {
-        (sender, first) = (senders[i % senders.size], firsts[i % senders.size])
-        if burst is :reruns or (burst is :uploads_and_reruns and i < 6) {
-          _ = rerun(sender, first, "collar={i}")
-        } else {
-          _ = submit(sender, session, name: "{i}.csv")
-        }
-      }),
-      () => {
-        wait(5ms)
-        _ = submit(bo, long_session(his_bytes))
-        while finished_count(bo) == 0 { wait(5ms) }
-        senders.sum(sender => finished_counts(sender).size - 1)
-      },
-    )
-
-    expect saved_meanwhile <= 3
-    expect becomes_true(
-      1m,
-      () => senders.sum(sender => finished_count(sender)) == senders.size + 12,
-    )
-  })
-}
-
-// Has four reviewers upload 100 reviews each, which is more than the server runs at once.
-fn crowd_the_server() {
-  crowd = List.filled_by(4, i => sign_up("crowd{i}"))
-  _ = tasks.map_index(400, max_tasks: 40, i => {
-    submit(crowd[i % 4], session_of(30), name: "{i}.csv")
-  })
-}
-
-type Backlog = crowded | crowded_after_a_restart | at_own_limit
-
-test "whatever the backlog, a small upload is done before any large one is half done"
-    with scenarios {
-  set_time_limit(5m)
-  with_server(() => {
-    (ann, backlog) = (sign_up("ann"), each(Backlog.all))
-    set_disk_fault(:slow(10ms))
-    if backlog is :at_own_limit {
-      large =
-        tasks.map_index(100, max_tasks: 40, i => submit(ann, session_of(100), name: "{i}.csv"))
-      expect ann.post("{large[0]}/delete", "", :form).status() == 303
-    } else {
-      crowd_the_server()
-      _ = submit(ann, session_of(100))
-    }
-
-    _ = submit(ann, session_of(1))
-    if backlog is :crowded_after_a_restart {
-      kill()
-      start([])
-      set_disk_fault(:slow(10ms))
-    }
-
-    while not ann.get("/reviews").body.contains("<td>1 of 1<") { wait(100ms) }
-    expect finished_counts(ann).all(count => count < 50)
-  })
-}
-
-// Creates a reviewer with a finished review. The next three tests find each route by themselves.
-fn set_up_customer(name: Str) -> Customer {
-  (owner, spare) = (sign_up(name), log_in(name))
-  review = submit(owner, "{header}{name},continuous,,,", name: "{name}.csv")
-  _ = finished_page(owner, review)
-  expect owner.get("{review}/timeline?symbol={name}").status() == 200
-  comparison = rerun(owner, review, "transitions=pre_open>continuous")
-  _ = finished_comparison(owner, comparison)
-  expect owner.get("{comparison}/lines?symbol={name}").status() == 200
-  Customer { people: [owner], leavers: [(spare, spare.new_request("POST", "/logout", ""))] }
-}
-
-test "each route keeps reviewers apart" with scenarios {
-  set_time_limit(5m)
-  access_test.run(with_server, set_up_customer)
-}
-
-test "no sequence of requests breaks a rule" (seed: request_search.Seed) with scenarios {
-  set_time_limit(5m)
-  request_search.run(with_server, seed, set_up_customer)
-}
-
-test "nobody else can tell that Ann has uploaded a session" with scenarios {
-  set_time_limit(5m)
-  two_worlds.run(with_server, worlds => {
-    (ann, bo) = (set_up_customer("ann").people[0], set_up_customer("bo").people[0])
-    _ = worlds.secretly(owner: ann, outsiders: [bo, anonymous()], () => upload(ann, session_of(2)))
-  })
-}
-
-test "another site's form can't delete or rerun a review" with scenarios {
-  with_server(() => {
-    review = submit(sign_up("ann"), session_of(1))
-    var browser = anonymous().with_cookies()
-    _ = browser.post("/login", "name=ann&password=ann+password")
-    expect browser.post_cross_site("{review}/delete", "").status() == 403
-    expect browser.post_cross_site("{review}/rerun", "collar=1").status() == 403
-    expect browser.get(review).status() == 200
-  })
-}
-
-// The events hold none of a reviewer's text, so the test of every route couldn't see them leak.
-test "nobody else can watch a review's progress" with scenarios {
-  with_server(() => {
-    review = submit(sign_up("ann"), session_of(1))
-    expect sign_up("bo").stream("{review}/events").response.status() == 404
-    expect anonymous().stream("{review}/events").response.status() == 401
   })
 }

@@ -1,5 +1,5 @@
 // A review gets its whole report, and always the same one, whatever happens on the way.
-import server/scenarios { kill, power_loss, set_disk_fault, start, wait }
+import server/scenarios { becomes_true, kill, power_loss, set_disk_fault, start, wait }
 import ./scenes { report_at, review_count, session_of, sign_up, submit, upload, with_server }
 
 fn traded_session(symbol_count: Int) -> Text {
@@ -9,6 +9,14 @@ fn traded_session(symbol_count: Int) -> Text {
     S0,sell,b,10.10,30
     S0,uncross,,10.20,
     """
+}
+
+test "every symbol is replayed in the background" with scenarios {
+  with_server(() => {
+    ann = sign_up("ann")
+    _ = submit(ann, session_of(10))
+    expect becomes_true(10s, () => ann.get("/reviews").body.contains("<td>10 of 10<td>10"))
+  })
 }
 
 test "uploads that are replayed at the same time, in any order, get the same report"
