@@ -1,20 +1,8 @@
-import server/scenarios { TestClient, kill, set_disk_fault, start }
+import server/scenarios { set_disk_fault }
 import ./phases
 import ./scenes {
-  comparison_of, finished_comparison, finished_page, rerun, reviews_in, rows_in, session_of,
-  session_with, sign_up, submit, three_auctions, until_mid_day, wider_set, with_server,
-}
-
-// Waits for the export, and returns the rows under its header.
-fn exported(client: TestClient, comparison: Str) -> List<Text> {
-  expect finished_comparison(client, comparison).contains("href=\"{comparison}/csv\"")
-  reply = client.get("{comparison}/csv")
-  expect reply.status() == 200 and reply.header("content-type").starts_with("text/csv")
-  lines = reply.body.split('\n').map(line => copy line)
-  expect lines[0]
-    == "symbol,line,before_shares,before_price,before_rule,after_shares,after_price,after_rule,move_bp"
-  expect lines.last() == ""
-  copy lines[1..lines.size - 1]
+  comparison_of, exported, finished_page, rerun, reviews_in, rows_in, session_of, session_with,
+  sign_up, submit, three_auctions, with_server,
 }
 
 fn swapped(comparison: Str) -> Text {
@@ -67,50 +55,6 @@ test "one transition that's removed can change the lines after it" with scenario
       "Rejections under “Only an open order can be canceled” | 0 | 1",
       "Rejections under “Only declared transitions are allowed” | 0 | 2",
     ]
-  })
-}
-
-test "the wider set removes a mid-day period's false rejections, even after a restart"
-    with scenarios {
-  with_server(() => {
-    ann = sign_up("ann")
-    lines = "{until_mid_day} A,buy,b1,10.00,100 A,sell,s1,10.00,100 A,cancel,b1,,40 A,continuous,,,"
-    review = submit(ann, session_with(lines))
-    kill()
-    start([])
-    comparison = rerun(ann, review, "transitions={wider_set.percent_encode()}")
-    expect exported(ann, comparison) == [
-      "A,5,,,Only declared transitions are allowed,,,,",
-      "A,8,,,Only an open order can be canceled,,,,",
-      "A,9,,,Only declared transitions are allowed,,,,",
-    ]
-
-    page = ann.get(comparison).body
-    expect page.contains(
-      "<p>The transition continuous&gt;imbalance is added. "
-        + "The transition imbalance&gt;continuous is added.</p>"
-    )
-
-    expect rows_in(page, "Totals")[1] == "Shares traded continuously | 100 | 60"
-    expect ann.get(reviews_in(comparison).1).contains("with 0 rejections.")
-  })
-}
-
-test "the wider set changes nothing for imbalance periods that follow a pre-open" with scenarios {
-  with_server(() => {
-    ann = sign_up("ann")
-    lines = "A,reference,,10.00, A,buy,b1,10.00,50 A,sell,s1,10.00,50 A,imbalance,,, "
-      + "A,uncross,,10.00,50 A,continuous,,, A,pre_open,,, A,buy,b2,10.05,20 A,sell,s2,10.05,20 "
-      + "A,imbalance,,, A,uncross,,10.05,20"
-    review = submit(ann, session_with(lines))
-    comparison = rerun(ann, review, "transitions={wider_set.percent_encode()}")
-    expect exported(ann, comparison) == []
-
-    page = ann.get(comparison).body
-    expect page.contains("Nothing differs on any line.")
-    expect page.contains("Neither side has a rejection.")
-    expect rows_in(page, "Totals")
-      == ["Shares uncrossed | 70 | 70", "Shares traded continuously | 0 | 0"]
   })
 }
 

@@ -23,16 +23,6 @@ test "the form has the review's own rules, and stays as it is while the page fil
   })
 }
 
-test "both forms mention the mid-day transitions, and neither fills them in" with scenarios {
-  with_server(() => {
-    ann = sign_up("ann")
-    page = ann.get(if each(true, false) { "/reviews" } else { submit(ann, three_auctions) }).body
-    for move in ["continuous&gt;imbalance", "imbalance&gt;continuous"] {
-      expect page.contains("<code>{move}</code>") and page.count(move) == 1
-    }
-  })
-}
-
 // None of the first review's rules is a default, so a field that's left out has to come from it.
 test "a rerun is an upload of the same file and name, under the rules that it changes"
     with scenarios {

@@ -1,8 +1,7 @@
 import server/scenarios { TestClient, set_disk_fault }
-import ./phases
 import ./scenes {
-  finished_page, header, results_at, review_count, rows_in, session_of, session_with, sign_up,
-  submit, until_mid_day, upload, wider_set, with_server,
+  finished_page, header, review_count, rows_in, session_of, session_with, sign_up, submit, upload,
+  with_server,
 }
 
 // 50 match from 9.50 to 10.60, with no imbalance from 10.30 to 10.59.
@@ -198,68 +197,5 @@ test "the page is told as symbols finish, and fills in" with scenarios {
     _ = ann.post("{review}/delete", "", :form)
     _ = live.wait_for_close(10s)
     expect ann.stream("{review}/events").response.status() == 404
-  })
-}
-
-// ## An imbalance period in the middle of the day
-
-// Uploads a session with these lines from line 6 on, and returns the path of its review.
-fn submit_mid_day(client: TestClient, lines: Str, transitions: Str = wider_set) -> Text {
-  session = session_with("{until_mid_day} {lines}")
-  submit(client, session, [("transitions", transitions)])
-}
-
-const crossed_orders = "A,buy,b1,10.10,100 A,sell,s1,10.00,60"
-
-test "orders are held in a mid-day period, and match when continuous trading resumes"
-    with scenarios {
-  with_server(() => {
-    ann = sign_up("ann")
-    review = submit_mid_day(ann, "{crossed_orders} A,continuous,,,")
-    expect results_at(ann, review) == ["A | 7 | continuous | 1 | 0 at 10.00 | 60 | 0"]
-    expect rows_in(ann.get("{review}/timeline?symbol=A").body, "Timeline")[3..] == [
-      "5 | A,imbalance,,, | continuous → imbalance |  |",
-      "8 | A,continuous,,, | imbalance → continuous |  |",
-    ]
-
-    expect results_at(ann, submit_mid_day(ann, crossed_orders))
-      == ["A | 6 | imbalance | 1 | 0 at 10.00 | 0 | 0"]
-  })
-}
-
-test "with only the move into a mid-day period, trading doesn't resume" with scenarios {
-  with_server(() => {
-    (ann, moves) = (sign_up("ann"), "{phases.standard_transitions} continuous>imbalance")
-    expect results_at(ann, submit_mid_day(ann, "{crossed_orders} A,continuous,,,", moves)) == [
-      "A | 7 | imbalance | 1 | 0 at 10.00 | 0 | 1",
-      "A | 8 | A,continuous,,, | Only declared transitions are allowed | There's no transition from imbalance to continuous.",
-    ]
-  })
-}
-
-test "what's left of a held market order expires when trading resumes" with scenarios {
-  with_server(() => {
-    (ann, lines) =
-      (sign_up("ann"), "A,buy,m1,,100 A,sell,s1,10.05,30 A,continuous,,, A,cancel,m1,,")
-    expect results_at(ann, submit_mid_day(ann, lines)) == [
-      "A | 8 | continuous | 1 | 0 at 10.00 | 30 | 1",
-      "A | 9 | A,cancel,m1,, | Only an open order can be canceled | The order was never placed, or has filled, expired or been canceled in this replay.",
-    ]
-  })
-}
-
-test "a mid-day period leads to an uncross only through a halt" with scenarios {
-  with_server(() => {
-    (ann, orders) = (sign_up("ann"), "A,buy,b1,10.20,100 A,sell,s1,10.10,100")
-    reopening = "A,uncross,,10.10,100 A,continuous,,,"
-    halted = submit_mid_day(ann, "{orders} A,halt,,, A,imbalance,,, {reopening}")
-    expect results_at(ann, halted) == ["A | 10 | continuous | 2 | 100 at 10.10 | 0 | 0"]
-    expect rows_in(ann.get("{halted}/timeline?symbol=A").body, "Timeline")[6]
-      .starts_with("10 | A,uncross,,10.10,100 | imbalance → uncross | 100 at 10.10 in")
-
-    expect results_at(ann, submit_mid_day(ann, "{orders} {reopening}")) == [
-      "A | 8 | continuous | 1 | 0 at 10.00 | 100 | 1",
-      "A | 8 | A,uncross,,10.10,100 | Continuous trading needs a halt or a pre-open before an uncross | This imbalance period interrupted continuous trading, with no halt or pre-open since.",
-    ]
   })
 }

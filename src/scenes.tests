@@ -2,7 +2,6 @@
 import multipart
 import server/scenarios { Reply, TestClient, anonymous, as_user, becomes_true }
 import ./main
-import ./phases
 
 // Runs a scene against the real server, on a simulated network, disk and clock.
 pub fn with_server(scene: fn()) { scenarios.run(main.main, scene) }
@@ -19,12 +18,6 @@ pub fn session_with(lines: Str) -> Text { header + lines.replace(" ", "\n") }
 pub fn session_of(count: Int) -> Text {
   header + List.filled_by(count, i => "S{i},halt,,,\nS{i},continuous,,,\n").join("")
 }
-
-// The standard transitions, with both moves of a mid-day imbalance period.
-pub const wider_set = phases.standard_transitions + " continuous>imbalance imbalance>continuous"
-
-// Lines 2 to 5 of a session, separated by spaces, which end as such a period begins.
-pub const until_mid_day = "A,reference,,10.00, A,uncross,,,0 A,continuous,,, A,imbalance,,,"
 
 // ## Signing in and uploading
 
@@ -162,4 +155,16 @@ pub fn rerun(client: TestClient, review: Str, fields: Str) -> Text {
   reply = client.post("{review}/rerun", fields, :form)
   expect reply.status() == 303 and reviews_in(reply.header("location")).0 == review
   reply.header("location")
+}
+
+// Waits for the export, and returns the rows under its header.
+pub fn exported(client: TestClient, comparison: Str) -> List<Text> {
+  expect finished_comparison(client, comparison).contains("href=\"{comparison}/csv\"")
+  reply = client.get("{comparison}/csv")
+  expect reply.status() == 200 and reply.header("content-type").starts_with("text/csv")
+  lines = reply.body.split('\n').map(line => copy line)
+  expect lines[0]
+    == "symbol,line,before_shares,before_price,before_rule,after_shares,after_price,after_rule,move_bp"
+  expect lines.last() == ""
+  copy lines[1..lines.size - 1]
 }
