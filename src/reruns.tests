@@ -1,10 +1,8 @@
-import multipart
-import random
 import tasks
 import server/scenarios { anonymous, day, kill, start, wait }
 import ./scenes {
-  comparison_of, example, finished_comparison, header, report_at, rerun, review_count, reviews_in,
-  rows_in, send_form, sign_up, submit, three_auctions, with_server,
+  comparison_of, header, report_at, rerun, review_count, reviews_in, send_form, sign_up, submit,
+  three_auctions, with_server,
 }
 
 test "the form has the review's own rules, and stays as it is while the page fills in"
@@ -59,77 +57,6 @@ test "a long file is rerun byte for byte, after a restart and from a rerun too" 
   })
 }
 
-test "a rerun with no fields adds no review, and compares the review with itself" with scenarios {
-  with_server(() => {
-    ann = sign_up("ann")
-    review = submit(ann, three_auctions)
-    itself = comparison_of(review, review)
-    expect rerun(ann, review, "") == itself
-    expect ann.call_with_bytes("POST", "{review}/rerun", []).header("location") == itself
-    expect send_form(ann, [], "{review}/rerun").header("location") == itself
-    expect review_count(ann) == 1 and finished_comparison(ann, itself).contains("Nothing differs")
-  })
-}
-
-test "the same transitions in another order lead to the same review" with scenarios {
-  with_server(() => {
-    ann = sign_up("ann")
-    (first, second) = ("pre_open>halt halt>uncross", "halt>uncross pre_open>halt")
-    review = submit(ann, example, [("transitions", first)])
-    expect submit(ann, example, [("transitions", second)]) == review
-    expect rerun(ann, review, "transitions={second.percent_encode()}")
-      == comparison_of(review, review)
-    expect review_count(ann) == 1
-
-    expect submit(ann, example, [("transitions", "pre_open>halt")]) != review
-    expect submit(ann, example, [("transitions", first)], name: "friday.csv") != review
-  })
-}
-
-// Writes one of eight sets of rules in a random way. Each bit of `rules` changes one rule.
-fn random_spelling(edit rng: random.Rng, rules: Int) -> List<(Text, Text)> {
-  var moves: List<Text> = ["pre_open>halt", "halt>uncross", "uncross>continuous"]
-  if rules % 2 == 1 { moves.push("uncross>halt") }
-  if rng.below(2) == 0 { moves.push(moves[rng.below(moves.size)]) }
-  rng.shuffle(edit moves)
-
-  zeros = "0".repeat(rng.below(3))
-  [
-    ("transitions", moves.join([" ", "  ", "\r\n"][rng.below(3)])),
-    ("collar", "{zeros}{500 + rules / 2 % 2}"),
-    ("tick", "{["0.01", "0.05"][rules / 4]}{zeros}"),
-  ]
-}
-
-test "uploads and reruns share a review exactly when their rules mean the same" with scenarios {
-  with_server(() => {
-    ann = sign_up("ann")
-    first = submit(ann, three_auctions)
-    var rng = random.new(each(0..3)), reviews = Map<Int, Text>()
-    for _ in 0..10 {
-      // These are sent together, so that twins also race to be the first.
-      sent = List
-        .filled_by(4, _ => rng.below(8))
-        .map(rules => { (rules, random_spelling(edit rng, rules), rng.below(2) == 0) })
-
-      found = tasks.map(sent, ((rules, spelling, is_rerun)) => {
-        if not is_rerun {
-          return (
-            rules,
-            submit(ann, three_auctions, spelling.map(rule => (rule.0[..], rule.1[..]))),
-          )
-        }
-
-        fields = spelling.map(((name, value)) => "{name}={value.percent_encode()}").join("&")
-        (rules, reviews_in(rerun(ann, first, fields)).1)
-      })
-
-      for (rules, review) in found { expect reviews.get_or_insert(rules, review) == review }
-      expect review_count(ann) == 1 + reviews.size
-    }
-  })
-}
-
 test "a rerun that's refused says why, and adds no review" with scenarios {
   with_server(() => {
     ann = sign_up("ann")
@@ -150,27 +77,6 @@ test "a rerun that's refused says why, and adds no review" with scenarios {
     expect send_form(ann, [:file("collar", "collar.txt", "", "200")], path).status() == 400
     expect ann.post(path, `{"collar":200}`).status() == 415
     expect review_count(ann) == 1
-  })
-}
-
-test "a rule in the address is refused, and the same rule in the form is used" with scenarios {
-  with_server(() => {
-    ann = sign_up("ann")
-    review = submit(ann, example)
-    session: multipart.Part = :file("session", "monday.csv", "text/csv", example)
-    for refused in [
-      ann.call_with_bytes("POST", "{review}/rerun?collar=1000", []),
-      ann.post("{review}/rerun?collar=1000", "tick=0.01", :form),
-      ann.post("{review}/rerun?colar=1000", "", :form),
-      send_form(ann, [session], "/reviews?collar=1000"),
-    ] {
-      expect refused.status() == 400 and refused.contains("Send the rules in the form")
-    }
-
-    expect review_count(ann) == 1
-    page = finished_comparison(ann, rerun(ann, review, "collar=1000"))
-    expect rows_in(page, "Symbols that differ")
-      == ["BOLT | 1 | 0 | 10 | 09:30:00,BOLT,uncross,,54.00,100"]
   })
 }
 

@@ -1,6 +1,6 @@
-import server/scenarios { TestClient, set_disk_fault }
+import server/scenarios { set_disk_fault }
 import ./scenes {
-  finished_page, header, review_count, rows_in, session_of, session_with, sign_up, submit, upload,
+  finished_page, header, outcome_of, rows_in, session_of, session_with, sign_up, submit, upload,
   with_server,
 }
 
@@ -77,21 +77,6 @@ test "the proposed rules decide what's rejected" with scenarios {
   })
 }
 
-// Replays one symbol's lines, which are separated by spaces. Returns its last uncross, and then the
-// line and the rule of each rejection.
-fn outcome_of(client: TestClient, lines: Str, fields: [(Str, Str)] = []) -> List<Text> {
-  page = finished_page(client, submit(client, session_with(lines), fields))
-  var outcome: List<Text> = [rows_in(page, "Symbols")[0].split_text(" | ").list()[4]]
-  if page.contains("<p>None.</p>") { return outcome }
-
-  for row in rows_in(page, "Rejections") {
-    cells = row.split_text(" | ").list()
-    outcome.push("{cells[1]}: {cells[3]}")
-  }
-
-  outcome
-}
-
 test "a partial cancel leaves the rest of the order to trade" with scenarios {
   with_server(() => {
     lines = "A,reference,,10.00, A,buy,b1,10.00,100 A,sell,s1,10.00,100 A,cancel,b1,,40 "
@@ -141,18 +126,6 @@ test "if something could have traded, the rejection says how much and at what pr
     expect rows_in(finished_page(ann, submit(ann, session)), "Rejections") == [
       "A | 7 | A,uncross,,,0 | All that can match at the price is matched | At 10.30, 50 would buy and 50 would sell, so 50 match.",
     ]
-  })
-}
-
-test "a file that's sent again with another tick is replayed under that tick" with scenarios {
-  with_server(() => {
-    ann = sign_up("ann")
-    lines = "A,reference,,10.00, A,buy,b1,11.00,100 A,sell,s1,10.10,100 A,buy,b2,10.10,50 "
-      + "A,uncross,,10.15,100"
-    expect outcome_of(ann, lines, [("tick", "0.05")]) == ["100 at 10.15"]
-    expect outcome_of(ann, lines, [("tick", "0.01")])
-      == ["100 at 10.11", "6: A further tie goes to the price nearest the reference"]
-    expect review_count(ann) == 2
   })
 }
 

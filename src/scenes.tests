@@ -95,6 +95,21 @@ pub fn report_at(client: TestClient, review: Str) -> List<Text> {
   report
 }
 
+// Replays one symbol's lines, which are separated by spaces. Returns its last uncross, and then the
+// line and the rule of each rejection.
+pub fn outcome_of(client: TestClient, lines: Str, fields: [(Str, Str)] = []) -> List<Text> {
+  page = finished_page(client, submit(client, session_with(lines), fields))
+  var outcome: List<Text> = [rows_in(page, "Symbols")[0].split_text(" | ").list()[4]]
+  if page.contains("<p>None.</p>") { return outcome }
+
+  for row in rows_in(page, "Rejections") {
+    cells = row.split_text(" | ").list()
+    outcome.push("{cells[1]}: {cells[3]}")
+  }
+
+  outcome
+}
+
 // Returns the rows of the table under a heading, as a reader sees them, with " | " between cells.
 pub fn rows_in(page: Str, heading: Str) -> List<Text> {
   section = page.cut_text(">{heading}</h2>").1 else panic("the page has that heading")

@@ -31,7 +31,7 @@ pub const room_to_save = http.Options { memory: 512 << 20, cpu: 5s, time_limit: 
 
 pub fn add_routes(edit router: http.Router<Text>) {
   large = http.Options { ..room_to_save, max_body: max_file_bytes + 65_536 }
-  router.with(large, group => group.write("POST /reviews", upload))
+  router.with(large, group => group.write("POST /reviews", receive_upload))
 }
 
 pub fn upload_form() -> Html {
@@ -58,7 +58,7 @@ pub fn Proposal.inputs(self) -> Html {
 }
 
 // Reading the form copies its file, so that's left until it's this upload's turn.
-fn upload(
+fn receive_upload(
   caller: SignedIn<Text>,
   request: Request,
   body: http.Later<http.Body>,
