@@ -86,6 +86,18 @@ test "a mid-day period leads to an uncross only through a halt" with scenarios {
   })
 }
 
+test "an uncross needs its halt before it needs a reference price" with scenarios {
+  with_server(() => {
+    ann = sign_up("ann")
+    lines = "A,imbalance,,, A,continuous,,, A,imbalance,,, A,uncross,,, A,halt,,, A,uncross,,,"
+    expect results_at(ann, submit(ann, session_with(lines), [("transitions", wider_set)])) == [
+      "A | 6 | halt | 0 |  | 0 | 2",
+      "A | 5 | A,uncross,,, | Continuous trading needs a halt or a pre-open before an uncross | This imbalance period interrupted continuous trading, with no halt or pre-open since.",
+      "A | 7 | A,uncross,,, | An uncross needs a reference price | No reference price has been set, so there's no collar.",
+    ]
+  })
+}
+
 // ## Comparisons
 
 test "the wider set removes a mid-day period's false rejections, even after a restart"

@@ -1,8 +1,8 @@
 import tasks
 import server/scenarios { anonymous, day, kill, start, wait }
 import ./scenes {
-  comparison_of, header, report_at, rerun, review_count, reviews_in, send_form, sign_up, submit,
-  three_auctions, with_server,
+  comparison_of, example, header, report_at, rerun, review_count, reviews_in, send_form, sign_up,
+  submit, three_auctions, with_server,
 }
 
 test "the form has the review's own rules, and stays as it is while the page fills in"
@@ -77,6 +77,20 @@ test "a rerun that's refused says why, and adds no review" with scenarios {
     expect send_form(ann, [:file("collar", "collar.txt", "", "200")], path).status() == 400
     expect ann.post(path, `{"collar":200}`).status() == 415
     expect review_count(ann) == 1
+  })
+}
+
+test "unlike an upload, a rerun is refused for a stray field before its rules" with scenarios {
+  with_server(() => {
+    ann = sign_up("ann")
+    path = "{submit(ann, example)}/rerun"
+    for (fields, reason) in [
+      ("tick=0&note=1", "The form takes only"),
+      ("tick=0&collar=x", "The tick has to"),
+    ] {
+      refused = ann.post(path, fields, :form)
+      expect refused.status() == 400 and refused.contains(reason)
+    }
   })
 }
 

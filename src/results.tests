@@ -1,7 +1,7 @@
-import server/scenarios { set_disk_fault }
+import server/scenarios { set_disk_fault, wait }
 import ./scenes {
-  finished_page, header, outcome_of, rows_in, session_of, session_with, sign_up, submit, upload,
-  with_server,
+  finished_comparison, finished_page, header, outcome_of, rerun, reviews_in, rows_in, session_of,
+  session_with, sign_up, submit, upload, with_server,
 }
 
 // 50 match from 9.50 to 10.60, with no imbalance from 10.30 to 10.59.
@@ -170,5 +170,41 @@ test "the page is told as symbols finish, and fills in" with scenarios {
     _ = ann.post("{review}/delete", "", :form)
     _ = live.wait_for_close(10s)
     expect ann.stream("{review}/events").response.status() == 404
+  })
+}
+
+test "a tick is written with no spare zeros, and a price with the tick's places" with scenarios {
+  with_server(() => {
+    ann = sign_up("ann")
+    review = submit(ann, session_with("A,reference,,100,"), [("tick", "2.50")])
+    page = finished_page(ann, review)
+    expect page.contains("the tick is 2.5.") and page.contains(`name="tick" value="2.5"`)
+    expect ann.get("{review}/timeline?symbol=A").contains("The reference is 100.0.")
+    for tick in ["100", "0.0001"] {
+      comparison = finished_comparison(ann, rerun(ann, review, "tick={tick}"))
+      expect comparison.contains("<p>The tick goes from 2.5 to {tick}.</p>")
+    }
+  })
+}
+
+fn links_in_order(page: Str, paths: [Text]) -> Bool {
+  paths.map(path => page.find_bytes("href=\"{path}\"") else panic("it's linked")).is_sorted()
+}
+
+test "a review lists its comparisons oldest first, and reviews are listed newest first"
+    with scenarios {
+  with_server(() => {
+    ann = sign_up("ann")
+    first = submit(ann, session_with("A,reference,,100,"), [("tick", "2.50")])
+    var reviews: List<Text> = [first], comparisons = List<Text>()
+    for tick in each(["100", "0.0001"], ["0.0001", "100"]) {
+      wait(1s)
+      comparison = rerun(ann, first, "tick={tick}")
+      reviews.push(reviews_in(comparison).1)
+      comparisons.push(comparison)
+    }
+
+    expect links_in_order(finished_page(ann, first), comparisons)
+    expect links_in_order(ann.get("/reviews").body, reviews.reversed())
   })
 }

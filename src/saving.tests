@@ -57,6 +57,15 @@ test "a file that's sent again with another tick is replayed under that tick" wi
   })
 }
 
+test "names that differ only after 200 bytes lead to the same review" with scenarios {
+  with_server(() => {
+    (ann, kept) = (sign_up("ann"), "x".repeat(200))
+    review = submit(ann, example, name: "{kept}a.csv")
+    expect ann.get(review).body.contains("<h1>{kept}</h1>")
+    expect submit(ann, example, name: "{kept}b.csv") == review
+  })
+}
+
 test "a rerun with no fields adds no review, and compares the review with itself" with scenarios {
   with_server(() => {
     ann = sign_up("ann")

@@ -1,5 +1,5 @@
 import server/scenarios
-import ./scenes { header, review_count, sign_up, upload, with_server }
+import ./scenes { header, review_count, send_form, session_with, sign_up, upload, with_server }
 
 test "an upload with a bad line or bad rules is refused, and nothing is kept" with scenarios {
   with_server(() => {
@@ -28,6 +28,29 @@ test "a cancel's quantity that can't be read refuses the upload" with scenarios 
     (ann, quantity) = (sign_up("ann"), each("0", "-5", "abc", "1000000000001"))
     refused = upload(ann, "{header}A,buy,b1,10.00,100\nA,cancel,b1,,{quantity}\n")
     expect refused.status() == 400 and refused.contains("Line 3: the quantity isn't")
+    expect review_count(ann) == 0
+  })
+}
+
+test "an upload is refused for its rules, then a missing file, a stray field and a bad line"
+    with scenarios {
+  with_server(() => {
+    ann = sign_up("ann")
+    fields = [("tick", "0"), ("collar", "x"), ("transitions", "halt>halt"), ("note", "1")]
+    reasons = ["The tick has", "The collar has", "to itself", "The form takes one", "Line 2: "]
+    for left_out, reason in reasons {
+      refused = upload(ann, session_with("A,lunch,,,"), fields[left_out..])
+      expect refused.status() == 400 and refused.contains(reason)
+    }
+
+    for (field, value, reason) in [
+      ("tick", "0", "The tick has"),
+      ("note", "1", "Choose a session's file."),
+    ] {
+      refused = send_form(ann, [:field(field, value)])
+      expect refused.status() == 400 and refused.contains(reason)
+    }
+
     expect review_count(ann) == 0
   })
 }
