@@ -10,8 +10,9 @@ from concurrent.futures import ThreadPoolExecutor
 from functools import partial
 
 sys.path.insert(0, os.path.join(os.path.dirname(__file__), "..", "test"))
-from compare import rerun
-from run import HEADER, MAX_MESSAGES, Reviewer, deepest_book, full_size, most_rejections, start
+from support.client import Reviewer
+from support.server import start
+from support.sessions import HEADER, MAX_MESSAGES, ONE_MESSAGE, deepest_book, full_size, most_rejections
 
 LARGE = HEADER + "".join(f"S{i % 500},buy,order{i:013},10.00,100\n" for i in range(MAX_MESSAGES))
 
@@ -47,7 +48,7 @@ def longest_wait(title, bob, senders, calls):
         running = pool.submit(burst)
         while not running.done():
             began = time.monotonic()
-            review = bob.upload(HEADER + "A,halt,,,\n")
+            review = bob.upload(ONE_MESSAGE)
             while not bob.is_finished(review):
                 time.sleep(0.005)
             reported = time.monotonic()
@@ -67,7 +68,7 @@ def try_twenty():
         six = [Reviewer(f"reviewer{i}") for i in range(6)]
         for title, senders, calls in [
             ("twenty uploads", [ann], [partial(ann.upload, LARGE, name=f"{i}.csv") for i in range(20)]),
-            ("twenty reruns", [ann], [partial(rerun, ann, first, f"collar={100 + i}") for i in range(20)]),
+            ("twenty reruns", [ann], [partial(ann.rerun, first, f"collar={100 + i}") for i in range(20)]),
             ("six reviewers", six, [partial(reviewer.upload, LARGE) for reviewer in six]),
         ]:
             assert longest_wait(title, bob, senders, calls) < allowed
@@ -81,7 +82,7 @@ def try_too_many(title, bob, senders, count, session, **fields):
     accepted = []
 
     def send(sender, name):
-        reply, _ = sender.send_form([303, 503], session, name, **fields)
+        reply, _ = sender.send_upload([303, 503], session, name, **fields)
         if reply.status == 303:
             accepted.append(reply.getheader("location"))
 

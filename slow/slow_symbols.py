@@ -6,7 +6,9 @@ import time
 from concurrent.futures import ThreadPoolExecutor
 
 sys.path.insert(0, os.path.join(os.path.dirname(__file__), "..", "test"))
-from run import HEADER, Reviewer, deepest_book, full_size, start
+from support.client import Reviewer
+from support.server import start
+from support.sessions import ONE_MESSAGE, deepest_book, full_size
 
 
 def try_slow_symbols(ann, bo):
@@ -20,7 +22,7 @@ def try_slow_symbols(ann, bo):
     with ThreadPoolExecutor(8) as pool:
         slow = list(pool.map(upload, range(9_990, 9_998)))
 
-    small = seconds_for(lambda: bo.wait_for(bo.upload(HEADER + "B,halt,,,\n")))
+    small = seconds_for(lambda: bo.wait_for(bo.upload(ONE_MESSAGE)))
     assert small < one_slow_symbol / 2, f"the small upload took {small:.1f} s"
     for review in slow:
         ann.delete(review)

@@ -5,26 +5,17 @@ import os
 import time
 from concurrent.futures import ThreadPoolExecutor
 
-from run import HEADER, MAX_MESSAGES, Reviewer, call, full_size, start
+from support.client import Reviewer, begin_call, call
+from support.server import start
+from support.sessions import HEADER, MAX_MESSAGES, ONE_MESSAGE, full_size
 
 ALL_REFUSED = "transitions=uncross>continuous"
 UNDECLARED = "Only declared transitions are allowed"
 
 
-def rerun(reviewer, review, fields):
-    """Returns the paths of the new review and of the comparison."""
-    headers = {**reviewer.cookie, "content-type": "application/x-www-form-urlencoded"}
-    reply, page = call("POST", review + "/rerun", fields, headers)
-    assert reply.status == 303, (reply.status, page[-300:])
-    comparison = reply.getheader("location")
-    return "/reviews/" + comparison.split("/")[-1], comparison
-
-
 def begin_export(reviewer, comparison):
     """Returns a reply whose body hasn't been read, and is too long to fit in the sockets' buffers."""
-    connection = http.client.HTTPConnection("127.0.0.1", int(os.environ["PORT"]), timeout=120)
-    connection.request("GET", comparison + "/csv", headers=reviewer.cookie)
-    reply = connection.getresponse()
+    reply = begin_call("GET", comparison + "/csv", headers=reviewer.cookie)
     assert reply.status == 200, reply.status
     return reply
 
@@ -52,7 +43,7 @@ def try_most_symbols(ann, bo):
     """Each symbol is saved with the header, so the longest makes the largest change to the store."""
     lines = halts(5_000)
     before = ann.upload(full_size(lines, column="x" * (1_000 - len(HEADER))))
-    after, comparison = timed("rerun", lambda: rerun(ann, before, ALL_REFUSED))
+    after, comparison = timed("rerun", lambda: ann.rerun(before, ALL_REFUSED))
     assert call("GET", comparison + "/csv", headers=ann.cookie)[0].status == 409
     for review in [before, after]:
         ann.wait_for(review)
@@ -62,15 +53,15 @@ def try_most_symbols(ann, bo):
     assert page.count("/lines?symbol=") == 5_000
 
     export = begin_export(ann, comparison)
-    timed("small upload during an export", lambda: bo.wait_for(bo.upload(HEADER + "A,halt,,,\n")))
+    timed("small upload during an export", lambda: bo.wait_for(bo.upload(ONE_MESSAGE)))
     assert timed("export", export.read).decode().splitlines()[1:] == refused_rows(lines)
 
 
 def try_longest_symbol(ann):
     lines = halts(1)
     before = ann.upload(full_size(lines))
-    after, comparison = rerun(ann, before, ALL_REFUSED)
-    same, unchanged = rerun(ann, before, "collar=1")
+    after, comparison = ann.rerun(before, ALL_REFUSED)
+    same, unchanged = ann.rerun(before, "collar=1")
     for review in [before, after, same]:
         ann.wait_for(review)
 
@@ -99,7 +90,7 @@ def try_many_reruns(ann):
     """Together these would need more memory than the server has."""
     review = ann.upload(full_size(halts(1)))
     with ThreadPoolExecutor(60) as pool:
-        assert all(after == review for after, _ in pool.map(lambda _: rerun(ann, review, ""), range(60)))
+        assert all(after == review for after, _ in pool.map(lambda _: ann.rerun(review, ""), range(60)))
 
 
 def main():

@@ -4,7 +4,9 @@ import os
 import subprocess
 from pathlib import Path
 
-from run import HEADER, Reviewer, deepest_book, full_size, most_rejections, most_symbols, start
+from support.client import Reviewer
+from support.server import start
+from support.sessions import HEADER, deepest_book, full_size, most_rejections, most_symbols
 
 NEEDED = "1G"  # as README.md says
 

@@ -1,6 +1,8 @@
 #!/usr/bin/env python3
 """Fills a reviewer's 1 GiB on the built server."""
-from run import HEADER, Reviewer, start
+from support.client import Reviewer
+from support.server import start
+from support.sessions import HEADER
 
 FILE_BYTES = 19_720_528  # 54 of these fit, and 55 don't.
 

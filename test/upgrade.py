@@ -5,8 +5,9 @@ import os
 import re
 import shutil
 
-from compare import rerun
-from run import FORM, HEADER, WIDER_SET, Reviewer, call, start
+from support.client import Reviewer
+from support.server import start
+from support.sessions import HEADER, WIDER_SET
 
 SESSION = HEADER + """\
 A,reference,,10.00,
@@ -30,9 +31,9 @@ def compared(before, after):
 def check_pages_agree_with_reruns(ann):
     """Every page calls a review too old exactly if its rerun gets the 409. They're all of one file."""
     is_old = {}
-    for review in re.findall(r"/reviews/\w+", ann.get("/reviews")):
-        reply, refusal = call("POST", review + "/rerun", "", {**ann.cookie, **FORM})
-        is_old[review] = {409: True, 303: False}[reply.status]
+    for review in ann.reviews():
+        reply, refusal = ann.send_rerun([303, 409], review, "")
+        is_old[review] = reply.status == 409
         page = ann.wait_for(review)
         assert (ADVICE in page) == (ADVICE in refusal) == is_old[review]
         assert (f'action="{review}/rerun"' in page) == ("Try other rules" in page) == (not is_old[review])
@@ -49,11 +50,11 @@ def check_pages_agree_with_reruns(ann):
 
 def before_partial_cancels(ann):
     """The build of commit fbb6299 saved a session whose cancel of 40 shares removed all 100."""
-    [old] = re.findall(r"/reviews/\w+", ann.get("/reviews"))
+    [old] = ann.reviews()
     check_pages_agree_with_reruns(ann)
     assert ADVICE in ann.get(old) and "rerun\"" not in ann.get(old)
-    reply, page = call("POST", old + "/rerun", "collar=501", {**ann.cookie, **FORM})
-    assert reply.status == 409 and ADVICE in page
+    _, page = ann.send_rerun([409], old, "collar=501")
+    assert ADVICE in page
 
     session = ann.get(old + "/session")
     wider = ann.upload(session, collar=501)
@@ -77,7 +78,7 @@ def before_partial_cancels(ann):
 def before_copies(ann):
     """The build of commit 1030ef4 saved SESSION under the standard rules, and kept no copy of it."""
     bo = Reviewer("bob")
-    [old] = re.findall(r"/reviews/\w+", ann.get("/reviews"))
+    [old] = ann.reviews()
     assert "with 3 rejections" in ann.get(old) and ann.get(old + "/session") == SESSION
     assert "no transition from continuous to imbalance" in ann.get(old + "/timeline?symbol=A")
     assert ann.upload(SESSION) == old
@@ -88,8 +89,8 @@ def before_copies(ann):
         (ann, "collar=", 400, "The collar has to"),
         (bo, "collar=200", 404, ""),
     ]:
-        reply, page = call("POST", old + "/rerun", fields, {**reviewer.cookie, **FORM})
-        assert reply.status == status and reason in page, (fields, reply.status, page[-300:])
+        _, page = reviewer.send_rerun([status], old, fields)
+        assert reason in page, (fields, page[-300:])
     assert ann.get("/reviews").count("day.csv") == 1
 
     new = ann.upload(SESSION, transitions=WIDER_SET)
@@ -100,7 +101,7 @@ def before_copies(ann):
     check_pages_agree_with_reruns(ann)
 
     ann.delete(old)
-    assert "with 0 rejections" in ann.wait_for(rerun(ann, new, "collar=200")[0])
+    assert "with 0 rejections" in ann.wait_for(ann.rerun(new, "collar=200")[0])
 
 
 def ordered_transitions(ann):
@@ -113,12 +114,12 @@ def ordered_transitions(ann):
 
     for moves in lists:
         assert ann.upload(session, name="example.csv", transitions=moves) == old
-        assert rerun(ann, old, "transitions=" + moves)[0] == old
+        assert ann.rerun(old, "transitions=" + moves)[0] == old
         assert ann.upload(session, name="twin.csv", transitions=moves) in twins
     for twin in twins:
-        assert rerun(ann, twin, "")[0] == twin
+        assert ann.rerun(twin, "")[0] == twin
 
-    assert sorted(re.findall(r"/reviews/\w+", ann.get("/reviews"))) == sorted([old, *twins])
+    assert sorted(ann.reviews()) == sorted([old, *twins])
     assert ann.get(old) == page
     check_pages_agree_with_reruns(ann)
 
