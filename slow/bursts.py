@@ -11,22 +11,18 @@ from functools import partial
 
 sys.path.insert(0, os.path.join(os.path.dirname(__file__), "..", "test"))
 from support.client import Reviewer
-from support.server import start
+from support.server import running_server
 from support.sessions import HEADER, MAX_MESSAGES, ONE_MESSAGE, deepest_book, full_size, most_rejections
 
 LARGE = HEADER + "".join(f"S{i % 500},buy,order{i:013},10.00,100\n" for i in range(MAX_MESSAGES))
 
 
 @contextlib.contextmanager
-def new_server(memory):
-    os.environ["STET_MEMORY"] = memory
-    server = start()
-    try:
+def new_reviewers(memory):
+    """Yields two reviewers of a running server, and then removes its data."""
+    with running_server(memory):
         yield Reviewer("ann"), Reviewer("bob")
-    finally:
-        server.kill()
-        server.wait()
-        shutil.rmtree("data")
+    shutil.rmtree("data")
 
 
 def reviews_of(reviewer):
@@ -62,7 +58,7 @@ def longest_wait(title, bob, senders, calls):
 
 
 def try_twenty():
-    with new_server("16G") as (ann, bob):
+    with new_reviewers("16G") as (ann, bob):
         allowed = 2 * longest_wait("one upload", bob, [ann], [partial(ann.upload, LARGE)]) + 0.1
         [(first, *_)] = reviews_of(ann)
         six = [Reviewer(f"reviewer{i}") for i in range(6)]
@@ -94,7 +90,7 @@ def try_too_many(title, bob, senders, count, session, **fields):
 
 
 def try_fifty():
-    with new_server("2G") as (ann, bob):
+    with new_reviewers("2G") as (ann, bob):
         try_too_many("fifty uploads in 2G", bob, [ann], 50, LARGE)
 
 
@@ -108,7 +104,7 @@ def try_each_shape():
     for make in [most_rejections, deepest_book, many_rejections]:
         session, rules = full_size(make()), {"collar": 10_000, "tick": "0.0001"}
         for memory in ["1G", "16G"]:
-            with new_server(memory) as (ann, bob):
+            with new_reviewers(memory) as (ann, bob):
                 title = f"{make.__name__} in {memory}"
                 beside_one = try_too_many(title, bob, [ann], 1, session, **rules)
                 eight = [Reviewer(f"reviewer{i}") for i in range(8)]

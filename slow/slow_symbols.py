@@ -7,8 +7,9 @@ from concurrent.futures import ThreadPoolExecutor
 
 sys.path.insert(0, os.path.join(os.path.dirname(__file__), "..", "test"))
 from support.client import Reviewer
-from support.server import start
+from support.server import running_server
 from support.sessions import ONE_MESSAGE, deepest_book, full_size
+from support.timing import timed
 
 
 def try_slow_symbols(ann, bo):
@@ -18,24 +19,17 @@ def try_slow_symbols(ann, bo):
     def upload(collar):
         return ann.upload(session, collar=collar, tick="0.0001")
 
-    one_slow_symbol = seconds_for(lambda: ann.wait_for(upload(10_000)))
+    with timed("one slow symbol") as one_slow_symbol:
+        ann.wait_for(upload(10_000))
     with ThreadPoolExecutor(8) as pool:
         slow = list(pool.map(upload, range(9_990, 9_998)))
 
-    small = seconds_for(lambda: bo.wait_for(bo.upload(ONE_MESSAGE)))
-    assert small < one_slow_symbol / 2, f"the small upload took {small:.1f} s"
+    with timed("a small upload beside eight") as small:
+        bo.wait_for(bo.upload(ONE_MESSAGE))
+    assert small.seconds < one_slow_symbol.seconds / 2
     for review in slow:
         ann.delete(review)
 
 
-def seconds_for(work):
-    began = time.monotonic()
-    work()
-    return time.monotonic() - began
-
-
-server = start()
-try:
+with running_server():
     try_slow_symbols(Reviewer("ann"), Reviewer("bob"))
-finally:
-    server.kill()

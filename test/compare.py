@@ -1,13 +1,12 @@
 #!/usr/bin/env python3
 """Reruns, compares and exports the largest sessions on the built server."""
 import http.client
-import os
-import time
 from concurrent.futures import ThreadPoolExecutor
 
 from support.client import Reviewer, begin_call, call
-from support.server import start
+from support.server import running_server
 from support.sessions import HEADER, MAX_MESSAGES, ONE_MESSAGE, full_size
+from support.timing import timed
 
 ALL_REFUSED = "transitions=uncross>continuous"
 UNDECLARED = "Only declared transitions are allowed"
@@ -18,13 +17,6 @@ def begin_export(reviewer, comparison):
     reply = begin_call("GET", comparison + "/csv", headers=reviewer.cookie)
     assert reply.status == 200, reply.status
     return reply
-
-
-def timed(title, work):
-    began = time.monotonic()
-    result = work()
-    print(f"{title}: {time.monotonic() - began:.1f} s")
-    return result
 
 
 def halts(symbol_count):
@@ -43,18 +35,23 @@ def try_most_symbols(ann, bo):
     """Each symbol is saved with the header, so the longest makes the largest change to the store."""
     lines = halts(5_000)
     before = ann.upload(full_size(lines, column="x" * (1_000 - len(HEADER))))
-    after, comparison = timed("rerun", lambda: ann.rerun(before, ALL_REFUSED))
+    with timed("rerun"):
+        after, comparison = ann.rerun(before, ALL_REFUSED)
     assert call("GET", comparison + "/csv", headers=ann.cookie)[0].status == 409
     for review in [before, after]:
         ann.wait_for(review)
 
-    page = timed("comparison of 5,000 symbols", lambda: ann.get(comparison))
+    with timed("comparison of 5,000 symbols"):
+        page = ann.get(comparison)
     assert "500,000 lines differ, in 5,000 symbols." in page, page[:1500]
     assert page.count("/lines?symbol=") == 5_000
 
     export = begin_export(ann, comparison)
-    timed("small upload during an export", lambda: bo.wait_for(bo.upload(ONE_MESSAGE)))
-    assert timed("export", export.read).decode().splitlines()[1:] == refused_rows(lines)
+    with timed("small upload during an export"):
+        bo.wait_for(bo.upload(ONE_MESSAGE))
+    with timed("export"):
+        exported = export.read()
+    assert exported.decode().splitlines()[1:] == refused_rows(lines)
 
 
 def try_longest_symbol(ann):
@@ -65,11 +62,15 @@ def try_longest_symbol(ann):
     for review in [before, after, same]:
         ann.wait_for(review)
 
-    page = timed("comparison of one symbol", lambda: ann.get(comparison))
+    with timed("comparison of one symbol"):
+        page = ann.get(comparison)
     assert "500,000 lines differ, in 1 symbol." in page, page[:1500]
-    last = timed("its last lines", lambda: ann.get(f"{comparison}/lines?symbol=S0&from=499502"))
+    with timed("its last lines"):
+        last = ann.get(f"{comparison}/lines?symbol=S0&from=499502")
     assert last.count(UNDECLARED) == 500 and "<td>500001<" in last and "More lines" not in last
-    assert timed("export", lambda: ann.get(comparison + "/csv")).splitlines()[1:] == refused_rows(lines)
+    with timed("export"):
+        exported = ann.get(comparison + "/csv")
+    assert exported.splitlines()[1:] == refused_rows(lines)
 
     # These read every event, and have nothing to send on the way.
     assert "Nothing differs" in ann.get(unchanged)
@@ -93,17 +94,8 @@ def try_many_reruns(ann):
         assert all(after == review for after, _ in pool.map(lambda _: ann.rerun(review, ""), range(60)))
 
 
-def main():
-    os.environ["STET_MEMORY"] = "2G"
-    server = start()
-    try:
-        ann, bo = Reviewer("ann"), Reviewer("bob")
-        try_most_symbols(ann, bo)
-        try_longest_symbol(ann)
-        try_many_reruns(ann)
-    finally:
-        server.kill()
-
-
-if __name__ == "__main__":
-    main()
+with running_server("2G"):
+    ann, bo = Reviewer("ann"), Reviewer("bob")
+    try_most_symbols(ann, bo)
+    try_longest_symbol(ann)
+    try_many_reruns(ann)

@@ -1,11 +1,10 @@
 #!/usr/bin/env python3
 """Uploads the largest sessions to the built server, for what a simulation can't show: real sockets, files and speed."""
-import time
-
 from support.client import Reviewer
-from support.server import start
+from support.server import running_server
 from support.sessions import (HEADER, MAX_MESSAGES, ONE_MESSAGE, WIDER_SET, busy_day, deepest_book, full_size,
                               most_cancels, most_periods, most_rejections, most_shares, most_symbols)
+from support.timing import timed
 
 
 def try_largest_sessions(ann):
@@ -19,11 +18,10 @@ def try_largest_sessions(ann):
         (most_symbols, {}, "with 250,000 rejections", "S4999&page=1"),
     ]:
         session = full_size(make())
-        began = time.monotonic()
-        review = ann.upload(session, **fields)
-        uploaded = time.monotonic()
-        page = ann.wait_for(review)
-        print(f"{make.__name__}: {uploaded - began:.1f} s to upload, {time.monotonic() - uploaded:.1f} s to replay")
+        with timed(f"upload of {make.__name__}"):
+            review = ann.upload(session, **fields)
+        with timed("its replay"):
+            page = ann.wait_for(review)
         assert expected in page, page[:1500]
         ann.get(f"{review}/timeline?symbol={last_page}")
         assert ann.get(review + "/session") == session
@@ -34,26 +32,16 @@ def try_largest_sessions(ann):
     assert "Line 500002: a session can have at most 500000 messages." in page, page[-300:]
 
 
-def main():
-    server = start()
-    try:
-        ann, bo = Reviewer("ann"), Reviewer("bob")
-        try_largest_sessions(ann)
+with running_server():
+    ann, bo = Reviewer("ann"), Reviewer("bob")
+    try_largest_sessions(ann)
 
-        # A small upload overtakes a large one, and the large one outlasts a kill.
-        large = ann.upload(full_size(most_symbols()))
-        bo.wait_for(bo.upload(ONE_MESSAGE))
-        assert not ann.is_finished(large), "the small upload waited for the large one"
-        server.kill()
-        server.wait()
-        server = start()
-        assert "with 250,000 rejections" in ann.wait_for(large)
+    # A small upload overtakes a large one, and the large one outlasts the kill that ends this block.
+    large = ann.upload(full_size(most_symbols()))
+    bo.wait_for(bo.upload(ONE_MESSAGE))
+    assert not ann.is_finished(large), "the small upload waited for the large one"
 
-        server.terminate()
-        assert server.wait(15) == 0, "the server didn't stop cleanly"
-    finally:
-        server.kill()
-
-
-if __name__ == "__main__":
-    main()
+with running_server() as server:
+    assert "with 250,000 rejections" in ann.wait_for(large)
+    server.terminate()
+    assert server.wait(15) == 0, "the server didn't stop cleanly"

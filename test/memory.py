@@ -1,11 +1,10 @@
 #!/usr/bin/env python3
 """Starts the built server with little memory."""
-import os
 import subprocess
 from pathlib import Path
 
 from support.client import Reviewer
-from support.server import start
+from support.server import has_started, running_server, server_process
 from support.sessions import HEADER, deepest_book, full_size, most_rejections, most_symbols
 
 NEEDED = "1G"  # as README.md says
@@ -18,26 +17,13 @@ def saved_data():
 def is_refused(limit):
     """Whether the server refuses to start. If so, it has to say what it needs, and touch nothing."""
     before = saved_data()
-    server = subprocess.Popen([os.environ["PROGRAM"]], env={**os.environ, "STET_MEMORY": limit},
-                              stdout=subprocess.PIPE, stderr=subprocess.PIPE, text=True)
-    if server.stdout.readline():
-        server.kill()
-        server.wait()
-        return False
-    log = server.stderr.read()
-    assert server.wait() == 2 and f"at least {NEEDED}" in log, log
+    with server_process(limit, stderr=subprocess.PIPE) as server:
+        if has_started(server):
+            return False
+        log = server.stderr.read()
+        assert server.wait() == 2 and f"at least {NEEDED}" in log, log
     assert saved_data() == before
     return True
-
-
-def serve(limit, work):
-    os.environ["STET_MEMORY"] = limit
-    server = start()
-    try:
-        work()
-    finally:
-        server.kill()
-        server.wait()
 
 
 def upload_most_rejections():
@@ -56,12 +42,15 @@ def upload_the_hungriest():
         assert expected in ann.wait_for(ann.upload(full_size(make()), tick="0.0001"))
 
 
-serve(NEEDED, lambda: Reviewer("ann"))
+with running_server(NEEDED):
+    Reviewer("ann")
 
 # The least that the server starts with has to be enough for the largest sessions.
 least = next(f"{mib}M" for mib in [32, 128, 256, 384, 512, 768, 1_023, 1_024] if not is_refused(f"{mib}M"))
 print("it starts with", least)
-serve(least, upload_the_hungriest)
+with running_server(least):
+    upload_the_hungriest()
 
 assert is_refused("256M") and is_refused("320M")
-serve(NEEDED, upload_most_rejections)
+with running_server(NEEDED):
+    upload_most_rejections()

@@ -1,7 +1,7 @@
 #!/usr/bin/env python3
 """Fills a reviewer's 1 GiB on the built server."""
 from support.client import Reviewer
-from support.server import start
+from support.server import running_server
 from support.sessions import HEADER
 
 FILE_BYTES = 19_720_528  # 54 of these fit, and 55 don't.
@@ -14,8 +14,7 @@ def large_session():
     return header + "".join("A,halt,,,,".ljust(size - 1, "x") + "\n" for size in [1_000] * whole + [rest])
 
 
-server = start()
-try:
+with running_server():
     ann, session = Reviewer("ann"), large_session()
     assert len(session) == FILE_BYTES
     reviews = [ann.upload(session, name=f"{i}.csv") for i in range(54)]
@@ -26,5 +25,3 @@ try:
 
     ann.delete(reviews[0])
     ann.wait_for(ann.upload(session, name="54.csv"))
-finally:
-    server.kill()

@@ -6,7 +6,7 @@ import re
 import shutil
 
 from support.client import Reviewer
-from support.server import start
+from support.server import running_server
 from support.sessions import HEADER, WIDER_SET
 
 SESSION = HEADER + """\
@@ -126,10 +126,6 @@ def ordered_transitions(ann):
 
 for case in [before_partial_cancels, before_copies, ordered_transitions]:
     shutil.unpack_archive(os.path.join(HERE, "saved", case.__name__ + ".tar.gz"))
-    server = start()
-    try:
+    with running_server():
         case(Reviewer("ann", "/login"))
-    finally:
-        server.kill()
-        server.wait()
     shutil.rmtree("data")
