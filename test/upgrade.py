@@ -1,9 +1,9 @@
 #!/usr/bin/env python3
 """Starts the built server on data that earlier versions saved."""
 import itertools
-import os
 import re
 import shutil
+from pathlib import Path
 
 from support.client import Reviewer
 from support.server import running_server
@@ -21,7 +21,7 @@ A,continuous,,,
 """
 ADVICE = "download the session, delete the review and upload it again"
 WARNING = "Differences may come from the version, and not the rules."
-HERE = os.path.dirname(__file__)
+SAVED = Path(__file__).parent / "saved"
 
 
 def compared(before, after):
@@ -86,12 +86,17 @@ def before_copies(ann):
     for reviewer, fields, status, reason in [
         (ann, "collar=200", 409, ADVICE),
         (ann, "", 409, ADVICE),
+        (ann, "tick=0.25", 409, ADVICE),
+        (ann, "tick=0.3", 409, ADVICE),  # The file's prices aren't on this tick.
         (ann, "collar=", 400, "The collar has to"),
         (bo, "collar=200", 404, ""),
     ]:
         _, page = reviewer.send_rerun([status], old, fields)
         assert reason in page, (fields, page[-300:])
-    assert ann.get("/reviews").count("day.csv") == 1
+    ann.send_rerun([400], old, "", query="?collar=1")
+    bo.send_rerun([404], old, "", query="?collar=1")
+    ann.send_rerun([415], old, '{"collar":1}', headers={"content-type": "application/json"})
+    assert ann.reviews() == [old]
 
     new = ann.upload(SESSION, transitions=WIDER_SET)
     assert "with 0 rejections" in ann.wait_for(new)
@@ -124,8 +129,25 @@ def ordered_transitions(ann):
     check_pages_agree_with_reruns(ann)
 
 
-for case in [before_partial_cancels, before_copies, ordered_transitions]:
-    shutil.unpack_archive(os.path.join(HERE, "saved", case.__name__ + ".tar.gz"))
+def killed_in_a_large_symbol(ann):
+    """The build of commit 8508dc2 finished a review of a mid-day period, and was killed while C was waiting."""
+    mid_day, killed = "/reviews/fe1fbfc9d5e8ed1628590c6bc16b9658", "/reviews/9689ebf6589d259ea3b41ad48780c86d"
+    assert "<td>5<td><code>A,uncross,,,</code><td>Continuous trading needs a halt" in ann.get(mid_day)
+
+    counts = {"A": 25_000, "B": 25_001, "C": 449_999}  # Only A is too short to count as large.
+    assert "3 of 3 symbols replayed, with 500,000 rejections" in ann.wait_for(killed)
+    for symbol, count in counts.items():
+        assert f"with {count:,} rejections" in ann.get(f"{killed}/timeline?symbol={symbol}")
+
+    session = HEADER + "".join(f"{symbol},continuous,,,\n" * count for symbol, count in counts.items())
+    assert ann.upload(session) == killed
+    ann.delete(killed)
+    assert ann.upload(session) == killed
+
+
+for case in [before_partial_cancels, before_copies, ordered_transitions, killed_in_a_large_symbol]:
+    [archive] = SAVED.glob(case.__name__ + ".tar.*")
+    shutil.unpack_archive(archive)
     with running_server():
         case(Reviewer("ann", "/login"))
     shutil.rmtree("data")

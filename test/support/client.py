@@ -48,8 +48,8 @@ class Reviewer:
         """Returns the page that refuses an upload."""
         return self.send_upload([status], session, **form)[1]
 
-    def send_rerun(self, statuses, review, fields):
-        reply, page = call("POST", review + "/rerun", fields, {**self.cookie, **FORM})
+    def send_rerun(self, statuses, review, fields, query="", headers=FORM):
+        reply, page = call("POST", f"{review}/rerun{query}", fields, {**self.cookie, **headers})
         assert reply.status in statuses, (fields, reply.status, page[-300:])
         return reply, page
 
