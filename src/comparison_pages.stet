@@ -92,30 +92,11 @@ fn rules_table(before: Side, after: Side) -> Html {
     <table><tr><th><th>Before<th>After</tr>
     <tr><td>Review<td><a href="/reviews/{before.id}">{was.name}</a><td><a href="/reviews/{after.id}">{now.name}</a></tr>
     <tr><td>Collar<td>{was.rules.collar} bp<td>{now.rules.collar} bp</tr>
-    <tr><td>Tick<td>{ticks.price_text(1, was.tick)}<td>{ticks.price_text(1, now.tick)}</tr>
+    <tr><td>Tick<td>{ticks.tick_text(was.tick)}<td>{ticks.tick_text(now.tick)}</tr>
     <tr><td>Transitions<td><code>{was.rules.transitions.text()}</code><td><code>{now.rules.transitions.text()}</code></tr>
     </table>
-    <p>{rule_changes(was, now)}</p>
+    <p>{was.rule_set().changes_to(now.rule_set())}</p>
     """
-}
-
-// Says what changed from one review's rules to another's.
-pub fn rule_changes(before: Review, after: Review) -> Text {
-  var changes = List<Text>()
-  if before.rules.collar != after.rules.collar {
-    changes.push("The collar goes from {before.rules.collar} to {after.rules.collar} bp.")
-  }
-
-  if before.tick != after.tick {
-    (was, now) = (ticks.price_text(1, before.tick), ticks.price_text(1, after.tick))
-    changes.push("The tick goes from {was} to {now}.")
-  }
-
-  removed = before.rules.transitions.missing_from(after.rules.transitions)
-  added = after.rules.transitions.missing_from(before.rules.transitions)
-  for move in removed { changes.push("The transition {move.text()} is removed.") }
-  for move in added { changes.push("The transition {move.text()} is added.") }
-  if changes.is_empty() { "The rules are the same." } else { changes.join(" ") }
 }
 
 fn totals_table(before: Totals, after: Totals) -> Html {
@@ -182,7 +163,7 @@ fn show_lines(
     var content: Html = """
       {version_warning(state, viewer, pair)}
       <p>From <a href="/reviews/{before}/compare/{after}">the comparison</a>.
-        {rule_changes(pair.before.review, pair.after.review)}</p>
+        {pair.before.review.rule_set().changes_to(pair.after.review.rule_set())}</p>
       """
 
     match pair.symbol(state, viewer, wanted.symbol) {

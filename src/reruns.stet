@@ -36,7 +36,7 @@ fn too_old() -> error.Error {
 fn rules_of(review: Review) -> Proposal {
   Proposal {
     collar: "{review.rules.collar}",
-    tick: ticks.price_text(1, review.tick),
+    tick: ticks.tick_text(review.tick),
     transitions: review.rules.transitions.text(),
   }
 }
@@ -48,14 +48,14 @@ fn start_rerun(caller: SignedIn<Text>, request: Request, id: Str, body: http.Bod
   })
 
   uploads.refuse_query(request)
-  (tick, rules) = rules_of(review).changed_by(fields_in(request, body.bytes)).checked()
+  rules = rules_of(review).changed_by(fields_in(request, body.bytes)).checked()
   if is_too_old { fail too_old() }
 
   after = capacity.save_session(review.file.blob.size, () => {
     // There's none if the review was deleted while this waited.
     file =
       error.found(database.read(request, state => access.viewer_for(caller).file_copy(state, id)))
-    uploads.save_review(caller, request, review.name, file, tick, rules)
+    uploads.save_review(caller, request, review.name, file, rules)
   })
 
   http.redirect("/reviews/{id}/compare/{after}")

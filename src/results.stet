@@ -4,7 +4,6 @@ import server/http { Anyone, Request, Response, SignedIn }
 import server/updates
 import server/verbs { Verbs }
 import ./access { Viewer }
-import ./comparison_pages
 import ./layout
 import ./replay { Event }
 import ./reports { Summary }
@@ -81,7 +80,7 @@ fn overview(id: Str, review: Review, is_too_old: Bool) -> Html {
   """
     <p role="status"><progress value="{review.finished_count}" max="{review.symbol_count}"></progress>
       {review.finished_count} of {review.symbol_count.with_noun("symbol", "symbols")} replayed, with {review.rejection_count.with_noun("rejection", "rejections")}.</p>
-    <p>The collar is {review.rules.collar} basis points, and the tick is {ticks.price_text(1, review.tick)}.
+    <p>The collar is {review.rules.collar} basis points, and the tick is {ticks.tick_text(review.tick)}.
       The transitions are <code>{review.rules.transitions.text()}</code>.</p>
     <form class="actions" method="post" action="/reviews/{id}/delete">
       <a href="#rejections">Go to the rejections</a>
@@ -98,7 +97,7 @@ fn comparison_links(id: Str, review: Review, all: [(Text, Review)]) -> Html {
     if other_id == id or not other.has_same_file(review) { continue }
     items.push("""
       <li><a href="/reviews/{id}/compare/{other_id}">Compare with {other.name}</a>.
-        {comparison_pages.rule_changes(review, other)}</li>
+        {review.rule_set().changes_to(other.rule_set())}</li>
       """)
   }
 

@@ -6,6 +6,7 @@ import server/store { OnDisk, Table }
 import ./replay { Event, Rules }
 import ./sessions { Excerpt, Session }
 import ./reports { Summary }
+import ./rule_sets { RuleSet }
 import ./ticks { Tick }
 
 // What one reviewer can keep.
@@ -24,18 +25,17 @@ pub data Review {
   rejection_count: Size = 0,
 } where finished_count <= symbol_count
 
+pub fn Review.rule_set(self) -> RuleSet {
+  RuleSet { collar: @rules.collar, tick: @tick, transitions: @rules.transitions }
+}
+
 pub fn Review.is_finished(self) -> Bool { @finished_count == @symbol_count }
 
 pub fn Review.has_same_file(self, other: Review) -> Bool { @file.sha256 == other.file.sha256 }
 
 // Whether the two have the same file, name and rules.
 pub fn Review.is_same_upload(self, other: Review) -> Bool {
-  Rules { transitions, collar } = @rules  // A new rule won't compile until it's listed here.
-  @has_same_file(other)
-    and @name == other.name
-    and @tick == other.tick
-    and collar == other.rules.collar
-    and transitions.has_same_moves(other.rules.transitions)
+  @has_same_file(other) and @name == other.name and @rule_set().means_the_same_as(other.rule_set())
 }
 
 // A reviewer's id and a review's, then a symbol, and then a page's number, which counts from 1.

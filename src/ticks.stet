@@ -8,6 +8,9 @@ pub type Tick = Amount where 0 < it <= 100
 
 pub fn read_tick(text: Str) -> Tick? { Tick.of(try Amount.read(text)) }
 
+// Writes a tick as people do, such as "2.5" where its own `text` is "2.5000".
+pub fn tick_text(tick: Tick) -> Text { amount_text(tick, tick) }
+
 // Returns none unless `text` is a positive multiple of the tick that's in range.
 pub fn read_price(text: Str, tick: Tick) -> Price? {
   amount = try Amount.read(text)

@@ -3,6 +3,8 @@ expect read_price("10.050000", 0.05) == 201
 expect price_text(1000, 0.01) == "10.00"
 expect price_text(201, 0.005) == "1.005"
 expect price_text(20, 50) == "1000"
+expect tick_text(2.50) == "2.5"
+expect tick_text(100) == "100"
 
 test "a price that's off the tick or out of range is refused, and never rounded" {
   expect read_price(each("10.005", "10.00001", "0", "-1", "", "ten", "10000000000.01"), 0.01)

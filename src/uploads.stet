@@ -15,10 +15,10 @@ import ./access
 import ./auction { BasisPoints }
 import ./capacity
 import ./phases { Transitions }
-import ./replay { Rules }
+import ./rule_sets { RuleSet }
 import ./sessions { Session, max_file_bytes }
 import ./state { Review, State, database, max_stored_gib }
-import ./ticks { Tick }
+import ./ticks
 import ./workers
 
 // A set of rules, as a form's fields have it.
@@ -70,7 +70,7 @@ fn receive_upload(
 }
 
 fn save_form(caller: SignedIn<Text>, request: Request, form: multipart.Form) -> Text {
-  (tick, rules) = standard.changed_by(form.fields.all).checked()
+  rules = standard.changed_by(form.fields.all).checked()
   sent = form.file("session") else fail error.bad_request("Choose a session's file.")
   refuse_unread_parts(form)
   name = sent.header.client_file_name.first_bytes(200)
@@ -78,7 +78,7 @@ fn save_form(caller: SignedIn<Text>, request: Request, form: multipart.Form) -> 
     fail error.new(413, "A session's file can have at most {max_file_bytes} bytes.")
   }
 
-  save_review(caller, request, name, sent.content, tick, rules)
+  save_review(caller, request, name, sent.content, rules)
 }
 
 // Checks a session, saves it and has it replayed. Returns the id of its review. Call this inside
@@ -88,10 +88,9 @@ pub fn save_review(
   request: Request,
   name: Str,
   file: [u8],
-  tick: Tick,
-  rules: Rules,
+  rules: RuleSet,
 ) -> Text {
-  session = request.compute(() => Frozen.of(sessions.read_session(file, tick)))
+  session = request.compute(() => Frozen.of(sessions.read_session(file, rules.tick)))
   attachments.create_many(
     authors.caller(caller),
     caller.id,
@@ -103,8 +102,8 @@ pub fn save_review(
         name,
         uploaded_at: tx.now,
         file: files[0],
-        tick,
-        rules,
+        tick: rules.tick,
+        rules: rules.for_replay(),
         symbol_count: session.size,
       }
 
@@ -153,7 +152,7 @@ fn value_of(fields: [(Text, Text)], name: Literal) -> Text? {
 }
 
 // Fails with a 400 that says what's wrong.
-pub fn Proposal.checked(self) -> (Tick, Rules) {
+pub fn Proposal.checked(self) -> RuleSet {
   tick = ticks.read_tick(@tick)
     else fail error.bad_request("The tick has to be from 0.0001 to 100, with at most four places.")
   collar = read_collar(@collar) else fail error.bad_request(
@@ -168,7 +167,7 @@ pub fn Proposal.checked(self) -> (Tick, Rules) {
     })
   }
 
-  (tick, Rules { transitions, collar })
+  RuleSet { collar, tick, transitions }
 }
 
 fn read_collar(text: Str) -> BasisPoints? { BasisPoints.of(try text.to_int()) }
@@ -203,6 +202,6 @@ fn add_review(
 // The id comes from all that was uploaded, so a form that's sent twice makes one review. A browser
 // sends no idempotency key.
 fn review_id(reviewer: Str, review: Review) -> Text {
-  rules = "{review.tick} {review.rules.collar} {review.rules.transitions.text()}"
+  rules = review.rule_set().text_for_id()
   codec.hex(sha256.sha256("{reviewer}\n{review.file.sha256}\n{rules}\n{review.name}")[..16])
 }
