@@ -1,5 +1,3 @@
-// Every rule that's sent is used or refused.
-import multipart
 import server/scenarios
 import ./scenes {
   example, finished_comparison, finished_page, header, rerun, review_count, reviews_in, rows_in,
