@@ -65,12 +65,22 @@ fn Gate.run<R>(self, patience: Duration, work: fn() -> R fails error.Error) -> R
 // waits, it still has the time to finish within its route's limit.
 const upload_patience = 4m
 
-// Runs `save`, which reads and saves a session of this size. It only queues with sessions of
-// about that size.
-pub fn save_session<R>(bytes: Size, save: fn() -> R fails error.Error) -> R {
-  if bytes <= 65_536 { return Gate.small_saves.run(upload_patience, save) }
-  if bytes <= large_bytes { return Gate.medium_saves.run(upload_patience, save) }
-  Gate.memory.run(upload_patience, () => Gate.large_saves.run(upload_patience, save))
+// A session of up to this size is so quick to save that several may go at once.
+const small_session_bytes = 65_536
+
+// Shows that a session has waited its turn. It's only lent, so it can't be kept for later.
+pub unique type SaveTurn {}
+
+// Waits for a turn, and runs `save`, which reads and saves a session of this size. It only queues
+// with sessions of about that size.
+pub fn with_turn_to_save<R: Owned>(bytes: Size, save: fn(SaveTurn) -> R fails error.Error) -> R {
+  if bytes <= small_session_bytes { return Gate.small_saves.lend_turn(save) }
+  if bytes <= large_bytes { return Gate.medium_saves.lend_turn(save) }
+  Gate.memory.run(upload_patience, () => Gate.large_saves.lend_turn(save))
+}
+
+fn Gate.lend_turn<R: Owned>(self, save: fn(SaveTurn) -> R fails error.Error) -> R {
+  @run(upload_patience, () => save(SaveTurn {}))
 }
 
 pub fn replay_large_symbol(replay: fn() fails error.Error) {

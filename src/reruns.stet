@@ -6,11 +6,11 @@ import server/verbs { Verbs }
 import ./access
 import ./capacity
 import ./rule_forms
+import ./saving
 import ./state { Review, database }
-import ./uploads
 
 pub fn add_routes(edit router: http.Router<Text>) {
-  router.with(uploads.room_to_save, group => group.write("POST /reviews/:id/rerun", start_rerun))
+  router.with(saving.room_to_save, group => group.write("POST /reviews/:id/rerun", start_rerun))
 }
 
 pub fn form_or_advice(id: Str, review: Review, is_too_old: Bool) -> Html {
@@ -40,11 +40,11 @@ fn start_rerun(caller: SignedIn<Text>, request: Request, id: Str, body: http.Bod
   rules = rule_forms.reader_for(request).read_rerun(body.bytes, review.rule_set())
   if is_too_old { fail too_old() }
 
-  after = capacity.save_session(review.file.blob.size, () => {
+  after = capacity.with_turn_to_save(review.file.blob.size, turn => {
     // There's none if the review was deleted while this waited.
     file =
       error.found(database.read(request, state => access.viewer_for(caller).file_copy(state, id)))
-    uploads.save_review(caller, request, review.name, file, rules)
+    saving.save_review(turn, caller, request, review.name, file, rules)
   })
 
   http.redirect("/reviews/{id}/compare/{after}")
