@@ -138,7 +138,7 @@ fn Parts.read(request: Request, body: [u8]) -> Parts {
 }
 
 // Otherwise a rule that's misspelled, or sent as a file, would quietly count as left out.
-fn Parts.refuse_strays(self, allowed_files: [Text], reason: Sentence) {
+fn Parts.refuse_strays(self, allowed_files: [Text], take reason: Sentence) {
   are_all_rules = @fields.all(((name, _)) => name is "collar" | "tick" | "transitions")
   error.check(are_all_rules and @files.all(name => allowed_files.has(name)), reason)
 }
