@@ -121,3 +121,18 @@ test "whatever the backlog, a small upload is done before any large one is half 
     expect finished_counts(ann).all(count => count < 50)
   })
 }
+
+// No job is asked, so this also holds for one that an earlier version saved.
+test "a report waits for a large file's save exactly if its symbol has over 25,000 messages" {
+  (message_count, is_held_up) = each((25_000, false), (25_001, true))
+  symbol = Excerpt { text: "", line_numbers: List.filled(message_count, 2) }
+  began = Clock.monotonic()
+  _ = tasks.all(
+    () => with_turn_to_save(max_file_bytes, _ => tasks.sleep(1m)),
+    () => {
+      _ = tasks.sleep(1s)
+      with_turn_if_large(symbol, () => {})
+      expect (Clock.monotonic() - began >= 1m) == is_held_up
+    },
+  )
+}

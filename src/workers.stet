@@ -19,16 +19,10 @@ import server/slots
 import server/store
 import server/work_queue
 import ./access
-import ./capacity
+import ./capacity { worker_count, workers_per_review, workers_per_reviewer }
 import ./reports { Report }
 import ./sessions { Session }
 import ./state { ReviewKey, State, SymbolKey, database, max_reviews }
-
-// A replay isn't interrupted, and the slowest take seconds. So one reviewer never gets every
-// worker, and one review never gets all of its reviewer's.
-const worker_count = 8
-const workers_per_reviewer = 3
-const workers_per_review = 2
 
 // Only so many jobs run at once. So each ends after a few symbols, and leaves the rest of its
 // review to a new one at the back of the line.
@@ -42,8 +36,8 @@ pub fn new_queue() -> work_queue.Queue<SymbolKey, ()> {
   work_queue.new(max_running_reviews * workers_per_review, reserve: 0)
 }
 
-// `after` is the last symbol that an earlier turn took. `large` lists the symbols that have to wait
-// for room, so that they can do so without holding a worker or their messages.
+// `after` is the last symbol that an earlier turn took. `large` lists the symbols that wait for
+// room, and is empty in a job that an earlier version saved (see "Large symbols" in capacity.stet).
 data Unfinished { reviewer: Text, review: Text, after: Text = "", large: List<Text> = [] }
 Unfinished is Json { is_saved = true }
 
@@ -56,11 +50,7 @@ UnfinishedReviews is jobs.Queue {
 
 // Call this in the change that saves the review's waiting symbols.
 pub fn start_review(edit tx: Tx, reviewer: Str, review: Str, session: Session) {
-  var large = List<Text>()
-  for symbol, excerpt in session {
-    if capacity.is_large(excerpt) { large.push(symbol) }
-  }
-
+  large = capacity.list_large_symbols(session)
   UnfinishedReviews {}.add(edit tx, reviewer, Unfinished { reviewer, review, large })
 }
 
@@ -95,12 +85,12 @@ fn take_turn(job: Unfinished) -> Unfinished? {
   keys = waiting_after(job, job.after, symbols_per_turn)
   if keys.size < symbols_per_turn {
     // The last turn goes back for any symbols that failed, and is tried until none is left.
-    hand_over_all(job.reviewer, waiting_after(job, "", system.no_limit), job.large)
+    replay_all(job.reviewer, waiting_after(job, "", system.no_limit), job.large)
     return none
   }
 
   // What fails is still waiting, for the last turn.
-  hand_over_all(job.reviewer, keys, job.large) catch _ {}
+  replay_all(job.reviewer, keys, job.large) catch _ {}
   Unfinished { ..job, after: keys[keys.size - 1].2 }
 }
 
@@ -115,13 +105,23 @@ fn queue_next_turn(edit _state: State, edit tx: Tx, _job: Unfinished, next: Unfi
   if next is some(job) { UnfinishedReviews {}.add(edit tx, job.reviewer, job) }
 }
 
-// Waits until each of these symbols has been replayed.
-fn hand_over_all(reviewer: Str, keys: [SymbolKey], large: [Text]) {
-  runtime.set_tenant(tenant_number(reviewer))
+// ## Waiting for a worker
 
-  // A symbol that fails doesn't stop the others.
+// Returns once each of these symbols has been replayed. A large one waits for room before it takes
+// one of its reviewer's slots, so that it doesn't keep their small ones waiting too.
+fn replay_all(reviewer: Str, keys: [SymbolKey], large: [Text]) {
+  runtime.set_tenant(tenant_number(reviewer))
+  each_with_review_slot(keys, key => {
+    capacity.with_room_if_listed(key.2, large, () => {
+      with_reviewer_slot(reviewer, () => work_queue.call(Replays, key))
+    })
+  })
+}
+
+// A symbol that fails doesn't stop the others.
+fn each_with_review_slot(keys: [SymbolKey], replay: concurrent fn(SymbolKey) fails error.Error) {
   failures = tasks.map(keys, max_tasks: workers_per_review, key => {
-    hand_over(key, large.has(key.2)) catch e { return some(e) }
+    replay(key) catch e { return some(e) }
     none
   })
 
@@ -130,16 +130,9 @@ fn hand_over_all(reviewer: Str, keys: [SymbolKey], large: [Text]) {
   }
 }
 
-// Waits until the symbol has been replayed. A large one waits for room before it takes one of its
-// reviewer's places, so that it doesn't keep their small ones waiting too.
-fn hand_over(key: SymbolKey, is_large: Bool) {
-  if is_large { capacity.replay_large_symbol(() => call_worker(key)) } else { call_worker(key) }
-}
-
-fn call_worker(key: SymbolKey) {
-  slots.run_when_free("replays for {key.0}", () => workers_per_reviewer, forever, () => {
-    work_queue.call(Replays, key)
-  }) else fail error.unavailable("the replay was canceled")
+fn with_reviewer_slot(reviewer: Str, replay: fn() fails error.Error) {
+  slots.run_when_free("replays for {reviewer}", () => workers_per_reviewer, forever, replay)
+    else fail error.unavailable("the replay was canceled")
 }
 
 // The work queue gives turns to tenants, which are numbers other than 0. A saved job has none until
@@ -147,6 +140,8 @@ fn call_worker(key: SymbolKey) {
 fn tenant_number(reviewer: Str) -> Int {
   Int((sha256.sha256(reviewer).be64(0) else panic("a hash has 32 bytes")) >> 2) + 1
 }
+
+// ## What a worker does
 
 fn replay_symbol(operator: Operator, key: SymbolKey) {
   (reviewer, id, _) = key
@@ -162,8 +157,7 @@ fn replay_symbol(operator: Operator, key: SymbolKey) {
     () => Frozen.of(reports.report_on(review.rules, excerpt.messages(review.tick)))
   ) else fail error.unavailable("the replay was canceled")
 
-  if not capacity.is_large(excerpt) { return save_as_owner(operator, key, report) }
-  capacity.save_large_report(() => save_as_owner(operator, key, report))
+  capacity.with_turn_if_large(excerpt, () => save_as_owner(operator, key, report))
 }
 
 fn save_as_owner(operator: Operator, key: SymbolKey, report: Report) {

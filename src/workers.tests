@@ -138,7 +138,7 @@ fn beside_slow_reviews(
       reviewer = reviewers[i / review_count]
       keys = List.filled_by(10, n => (reviewer, "{i}", "SLOW{n}"))
       large: List<Text> = if are_large { keys.map(key => key.2) } else { [] }
-      hand_over_all(reviewer, keys, large) catch _ { expect tasks.is_canceled() }
+      replay_all(reviewer, keys, large) catch _ { expect tasks.is_canceled() }
     }),
   )
 
@@ -147,7 +147,7 @@ fn beside_slow_reviews(
 
 fn time_for_a_small_review(reviewer: Str) -> Duration {
   began = Clock.monotonic()
-  hand_over_all(reviewer, [(copy reviewer, "small", "QUICK")], [])
+  replay_all(reviewer, [(copy reviewer, "small", "QUICK")], [])
   Clock.monotonic() - began
 }
 
