@@ -50,12 +50,6 @@ pub fn Viewer.review(self, state: State, id: Str) -> Review {
   @own(stored)
 }
 
-// Whether an earlier version saved this review without a copy of its file, so that it can't be
-// rerun.
-pub fn Viewer.is_too_old(self, state: State, id: Str) -> Bool {
-  not state.copies.has((@reviewer(), id, 0))
-}
-
 // Returns none if the review is too old to have a copy of its file, or doesn't exist.
 pub fn Viewer.file_copy(self, state: State, id: Str) -> List<u8>? {
   var file = List<u8>()

@@ -3,11 +3,12 @@ import markup
 import server/http { Request, Response, SignedIn }
 import server/updates
 import server/verbs { Verbs }
-import ./access { Viewer }
+import ./access
 import ./comparisons { Changed, Comparison, Pair, Side, Totals }
 import ./differences { Difference }
 import ./layout
-import ./state { Review, State, database }
+import ./old_reviews
+import ./state { database }
 import ./ticks
 
 const lines_per_page = 500
@@ -29,7 +30,7 @@ fn show_comparison(caller: SignedIn<Text>, request: Request, before: Str, after:
     pair = Pair.open(state, viewer, before, after)
     comparison = pair.compare(state, viewer)
     var content: Html = """
-      {version_warning(state, viewer, pair)}
+      {old_reviews.version_warning(state, viewer, pair)}
       {overview(pair, comparison)}
       <h2>Rules</h2>
       {rules_table(pair.before, pair.after)}
@@ -51,20 +52,6 @@ fn watch(caller: SignedIn<Text>, edit out: http.Stream, request: Request, before
     pair = Pair.open(database.state(), access.viewer_for(caller), before, after)
     some(pair.before.review.finished_count + pair.after.review.finished_count)
   })
-}
-
-// A review doesn't record the version that replayed it, so this goes by whether it can be rerun.
-fn version_warning(state: State, viewer: Viewer, pair: Pair) -> Html {
-  var sentences = List<Html>()
-  for (title, side) in [("before", pair.before), ("after", pair.after)] {
-    if not viewer.is_too_old(state, side.id) { continue }
-    sentences.push("""
-      The “{title}” review, <a href="/reviews/{side.id}">{side.review.name}</a>, was saved by an earlier version, and is too old to be rerun.\n
-      """)
-  }
-
-  if sentences.is_empty() { return "" }
-  "<p role='note'>{sentences}<strong>Differences may come from the version, and not the rules.</strong></p>"
 }
 
 fn overview(pair: Pair, comparison: Comparison) -> Html {
@@ -161,7 +148,7 @@ fn show_lines(
     viewer = access.viewer_for(caller)
     pair = Pair.open(state, viewer, before, after)
     var content: Html = """
-      {version_warning(state, viewer, pair)}
+      {old_reviews.version_warning(state, viewer, pair)}
       <p>From <a href="/reviews/{before}/compare/{after}">the comparison</a>.
         {pair.before.review.rule_set().changes_to(pair.after.review.rule_set())}</p>
       """

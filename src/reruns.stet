@@ -3,42 +3,44 @@ import error
 import markup
 import server/http { Request, Response, SignedIn }
 import server/verbs { Verbs }
-import ./access
+import ./access { Viewer }
 import ./capacity
+import ./old_reviews
 import ./rule_forms
 import ./saving
-import ./state { Review, database }
+import ./state { Review, State, database }
 
 pub fn add_routes(edit router: http.Router<Text>) {
   router.with(saving.room_to_save, group => group.write("POST /reviews/:id/rerun", start_rerun))
 }
 
-pub fn form_or_advice(id: Str, review: Review, is_too_old: Bool) -> Html {
-  if is_too_old { return "<p>{too_old().public_message()}</p>" }
+// What a results page has about rerunning: a section at its foot, and a link down to that.
+pub data Offer { section: Html, link: Html = "" }
 
-  """
+pub fn offer_for(state: State, viewer: Viewer, id: Str, review: Review) -> Offer {
+  if old_reviews.advice_if_too_old(state, viewer, id) is some(advice) {
+    return Offer { section: advice }
+  }
+
+  section: Html = """
     <h2 id="rerun">Try other rules</h2>
     <form method="post" action="/reviews/{id}/rerun">
       {rule_forms.inputs_for(review.rule_set())}
       <button>Replay and compare</button>
     </form>
     """
-}
 
-fn too_old() -> error.Error {
-  error.conflict(
-    "An earlier version saved this review, so it can't be rerun. To get a current one, download the session, delete the review and upload it again."
-  )
+  Offer { section, link: "<a href=\"#rerun\">Try other rules</a>" }
 }
 
 fn start_rerun(caller: SignedIn<Text>, request: Request, id: Str, body: http.Body) -> Response {
-  (review, is_too_old) = database.read(request, state => {
+  (review, rules) = database.read(request, state => {
     viewer = access.viewer_for(caller)
-    (viewer.review(state, id), viewer.is_too_old(state, id))
+    review = viewer.review(state, id)
+    rules = rule_forms.reader_for(request).read_rerun(body.bytes, review.rule_set())
+    old_reviews.refuse_rerun_if_too_old(state, viewer, id)
+    (review, rules)
   })
-
-  rules = rule_forms.reader_for(request).read_rerun(body.bytes, review.rule_set())
-  if is_too_old { fail too_old() }
 
   after = capacity.with_turn_to_save(review.file.blob.size, turn => {
     // There's none if the review was deleted while this waited.

@@ -33,9 +33,9 @@ fn show_results(caller: SignedIn<Text>, request: Request, id: Str, start: Start)
   (name, content, footer) = database.read(request, state => {
     viewer = access.viewer_for(caller)
     review = viewer.review(state, id)
-    is_too_old = viewer.is_too_old(state, id)
+    rerun_offer = reruns.offer_for(state, viewer, id, review)
     var content: Html = """
-      {overview(id, review, is_too_old)}
+      {overview(id, review, rerun_offer.link)}
       {comparison_links(id, review, viewer.reviews(state))}
       <h2>Symbols</h2>
       {symbol_table(id, viewer.summaries(state, id), review.tick)}
@@ -45,7 +45,7 @@ fn show_results(caller: SignedIn<Text>, request: Request, id: Str, start: Start)
 
     if not review.is_finished() { content.add(layout.live_updates) }
 
-    (review.name, content, reruns.form_or_advice(id, review, is_too_old))
+    (review.name, content, rerun_offer.section)
   })
 
   layout.respond(name, content, footer: footer)
@@ -75,8 +75,7 @@ fn rejections_from(state: State, viewer: Viewer, id: Str, start: Start) -> Rejec
   Rejections { events, next: none }
 }
 
-fn overview(id: Str, review: Review, is_too_old: Bool) -> Html {
-  rerun_link: Html = if is_too_old { "" } else { "<a href=\"#rerun\">Try other rules</a>" }
+fn overview(id: Str, review: Review, rerun_link: Html) -> Html {
   """
     <p role="status"><progress value="{review.finished_count}" max="{review.symbol_count}"></progress>
       {review.finished_count} of {review.symbol_count.with_noun("symbol", "symbols")} replayed, with {review.rejection_count.with_noun("rejection", "rejections")}.</p>
