@@ -161,9 +161,7 @@ pub fn Book.trade(edit self) -> Shares {
   claim @shares_bid() + result <= (old self).shares_bid()
 
   // Nobody is left waiting who could have traded.
-  claim every bid in @orders(:buy) {
-    every ask in @orders(:sell) { bid.interest.limit < ask.interest.limit }
-  }
+  claim not @is_crossed()
 
   volume = @match_fronts()
   @expire(:buy)
@@ -174,9 +172,7 @@ pub fn Book.trade(edit self) -> Shares {
 fn Book.match_fronts(edit self) -> Shares {
   claim is_most_that_matches(old self, result) and is_filled(old self, self, result)
   claim @shares_bid() + result == (old self).shares_bid()
-  claim every bid in @orders(:buy) {
-    every ask in @orders(:sell) { bid.interest.limit < ask.interest.limit }
-  }
+  claim not @is_crossed()
 
   var volume: Shares = 0
   spec var last_price = 0
@@ -268,6 +264,13 @@ pub spec fn Book.orders(self, side: Side) -> [Resting] {
 }
 
 pub spec fn Book.shares_bid(self) -> Int { priority.shares(@orders(:buy)) }
+
+// Whether a bid meets an ask.
+pub spec fn Book.is_crossed(self) -> Bool {
+  any bid in @orders(:buy) {
+    any ask in @orders(:sell) { bid.interest.limit >= ask.interest.limit }
+  }
+}
 
 pub spec fn Book.open_interest(self) -> Depth {
   claim every price: Int {

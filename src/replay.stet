@@ -144,7 +144,7 @@ fn Market.apply(edit self, rules: Rules, action: Action) -> Outcome? {
   }
 
   // Once continuous trading resumes, no bid meets an ask.
-  claim if @phase == :continuous and old @phase != :continuous { not is_crossed(@book) }
+  claim if @phase == :continuous and old @phase != :continuous { not @book.is_crossed() }
 
   match action {
     :set_reference(price) => {
@@ -169,7 +169,7 @@ fn Market.enter(edit self, rules: Rules, phase: Phase, print: Print?) -> Outcome
   proved require is_covered(self)
   claim @book.arrivals == old @book.arrivals and is_covered(self)
   claim is_step(rules, old self, :enter(phase, print), result, self)
-  claim if @phase == :continuous and old @phase != :continuous { not is_crossed(@book) }
+  claim if @phase == :continuous and old @phase != :continuous { not @book.is_crossed() }
 
   if not rules.transitions.allows(@phase, phase) { return :refused(:undeclared(phase)) }
   if phase != :uncross {
@@ -191,7 +191,7 @@ fn Market.trade_if_continuous(edit self) {
   proved require is_covered(self)
   claim @book.arrivals == old @book.arrivals and is_covered(self)
   claim is_settled(old self, self)
-  claim if @phase == :continuous { not is_crossed(@book) }
+  claim if @phase == :continuous { not @book.is_crossed() }
 
   if @phase == :continuous { @continuous_volume += @book.trade() }
 }

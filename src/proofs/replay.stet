@@ -31,12 +31,6 @@ spec fn has_path_around_the_halt(transitions: Transitions) -> Bool {
   transitions.allows(:continuous, :imbalance) and transitions.allows(:imbalance, :uncross)
 }
 
-spec fn is_crossed(open: Book) -> Bool {
-  any bid in open.orders(:buy) {
-    any ask in open.orders(:sell) { bid.interest.limit >= ask.interest.limit }
-  }
-}
-
 // Whether the orders that have arrived could account for all that has traded and is still bid.
 // That's why the volume can't overflow.
 spec fn is_covered(market: Market) -> Bool {
