@@ -45,58 +45,16 @@ pub fn replay(rules: Rules, messages: [Message]) -> Replayed uses nothing {
   claim is_replay(rules, messages, result)
   claim is_lawful_history(rules.transitions, result.events)
   claim result.last_phase == phase_after(result.events)
-  claim every trading in 0..result.events.size {
-    every later in trading..result.events.size {
-      if result.events[trading].to == :continuous and result.events[later].to == :uncross {
-        any between in trading..later { result.events[between].to is :halt | :pre_open }
-      }
-    }
-  }
-
-  // The sets that were accepted before mid-day periods were allowed never meet that rejection.
-  claim if not has_path_around_the_halt(rules.transitions) {
-    every event in result.events { event.outcome is not :refused(:no_call) }
-  }
-
-  // No move or uncross goes unreported, and none of the prices is outside the proposed collar.
+  claim halts_before_each_uncross(result.events)
+  claim skipping_the_halt_needs_a_path(rules.transitions, result.events)
   claim every message in messages { is_shown_if_a_move(message, result.events) }
   claim every event in result.events { keeps_to_collar(rules, event) }
 
   var market = Market {}, events = List<Event>()
   spec var steps = List<Step>()
   for done, message in messages {
-    invariant is_run(rules, messages[..done], steps)
-      and identical(market, market_after(steps))
-      and events == events_of(steps)
-    invariant is_lawful_history(rules.transitions, events) and market.phase == phase_after(events)
-    invariant every event in events { keeps_to_collar(rules, event) }
-
-    // A symbol needs a call for as long as it hasn't had one since it last traded continuously.
-    invariant if market.phase == :uncross { not market.needs_call }
-    invariant every trading in 0..events.size {
-      if events[trading].to == :continuous and not market.needs_call {
-        any between in trading..events.size { events[between].to is :halt | :pre_open }
-      }
-    }
-
-    invariant every trading in 0..events.size {
-      every later in trading..events.size {
-        if events[trading].to == :continuous and events[later].to == :uncross {
-          any between in trading..later { events[between].to is :halt | :pre_open }
-        }
-      }
-    }
-
-    invariant if not has_path_around_the_halt(rules.transitions) {
-      (every event in events { event.outcome is not :refused(:no_call) })
-        and if market.needs_call {
-          market.phase == :continuous
-            or (market.phase == :imbalance and rules.transitions.allows(:continuous, :imbalance))
-        }
-    }
-
-    // A message brings at most one order, which bounds the book and every sum of shares.
-    invariant market.book.arrivals <= done and is_covered(market)
+    invariant is_replay_so_far(rules, messages[..done], steps, market, events)
+    invariant keeps_the_rules_so_far(rules, market, events)
 
     from = market.phase
     spec before = market

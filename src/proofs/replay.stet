@@ -2,11 +2,14 @@
 // them.
 part of replay
 
+// ## What the events have to show
+
 // The state that these events leave a symbol in.
 spec fn phase_after(events: [Event]) -> Phase {
   if events.size == 0 { :pre_open } else { events[events.size - 1].to }
 }
 
+// Each event begins where the last one ended, and moves only along a declared transition.
 spec fn is_lawful_history(transitions: Transitions, events: [Event]) -> Bool {
   every i in 0..events.size {
     events[i].from == (if i == 0 { Phase.pre_open } else { events[i - 1].to })
@@ -15,6 +18,7 @@ spec fn is_lawful_history(transitions: Transitions, events: [Event]) -> Bool {
   }
 }
 
+// No move or uncross goes unreported.
 spec fn is_shown_if_a_move(message: Message, events: [Event]) -> Bool {
   if message.action is :enter(_, _) {
     any event in events { event.line == message.line and event.text == message.text }
@@ -27,14 +31,77 @@ spec fn keeps_to_collar(rules: Rules, event: Event) -> Bool {
   }
 }
 
+// Continuous trading never reaches an uncross without a halt or a pre-open in between.
+spec fn halts_before_each_uncross(events: [Event]) -> Bool {
+  every trading in 0..events.size {
+    every later in trading..events.size {
+      if events[trading].to == :continuous and events[later].to == :uncross {
+        has_halt_or_pre_open(events, trading, later)
+      }
+    }
+  }
+}
+
+spec fn has_halt_or_pre_open(events: [Event], from: Int, until: Int) -> Bool {
+  require 0 <= from and until <= events.size
+
+  any between in from..until { events[between].to is :halt | :pre_open }
+}
+
+// An uncross is rejected for skipping the halt only if the transitions have a path around it.
+spec fn skipping_the_halt_needs_a_path(transitions: Transitions, events: [Event]) -> Bool {
+  if not has_path_around_the_halt(transitions) {
+    every event in events { event.outcome is not :refused(:no_call) }
+  }
+}
+
 spec fn has_path_around_the_halt(transitions: Transitions) -> Bool {
   transitions.allows(:continuous, :imbalance) and transitions.allows(:imbalance, :uncross)
+}
+
+// ## What holds after each message
+
+spec fn is_replay_so_far(
+  rules: Rules,
+  done: [Message],
+  steps: [Step],
+  market: Market,
+  events: [Event],
+) -> Bool {
+  // A message brings at most one order, which bounds the book and every sum of shares.
+  is_bounded = market.book.arrivals <= done.size and is_covered(market)
+  is_run(rules, done, steps)
+    and identical(market, market_after(steps))
+    and events == events_of(steps)
+    and is_bounded
 }
 
 // Whether the orders that have arrived could account for all that has traded and is still bid.
 // That's why the volume can't overflow.
 spec fn is_covered(market: Market) -> Bool {
   market.continuous_volume + market.book.shares_bid() <= market.book.arrivals * auction.max_quantity
+}
+
+spec fn keeps_the_rules_so_far(rules: Rules, market: Market, events: [Event]) -> Bool {
+  is_lawful_history(rules.transitions, events)
+    and market.phase == phase_after(events)
+    and halts_before_each_uncross(events)
+    and skipping_the_halt_needs_a_path(rules.transitions, events)
+    and tracks_the_halt(rules.transitions, market, events)
+    and every event in events { keeps_to_collar(rules, event) }
+}
+
+// A symbol needs a halt or a pre-open for as long as it hasn't had one since it last traded
+// continuously.
+spec fn tracks_the_halt(transitions: Transitions, market: Market, events: [Event]) -> Bool {
+  if market.needs_call {
+    market.phase == :continuous
+      or (market.phase == :imbalance and transitions.allows(:continuous, :imbalance))
+  } else {
+    every trading in 0..events.size {
+      if events[trading].to == :continuous { has_halt_or_pre_open(events, trading, events.size) }
+    }
+  }
 }
 
 // ## What a replay has to do
