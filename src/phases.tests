@@ -27,7 +27,7 @@ test "a list that isn't of transitions is refused" {
 }
 
 // Searches the graph, where `has_shortcut` lists the paths.
-fn reaches_uncross_without_a_call(moves: [Move]) -> Bool {
+fn reaches_uncross_without_a_halt(moves: [Move]) -> Bool {
   var reached: List<Phase> = [:continuous]
   for _ in Phase.all {
     for move in moves {
@@ -43,10 +43,11 @@ fn reaches_uncross_without_a_call(moves: [Move]) -> Bool {
 test "a set of transitions is refused only if it has a way around the halt" (drawn: List<Move>) {
   moves = drawn.filter(move => move.from != move.to)
 
-  // If a call can lead to an imbalance period, the replay decides which periods may uncross.
-  has_called_period = moves.any(move => move.from is :halt | :pre_open and move.to == :imbalance)
-  unguarded = moves.filter(move => not (has_called_period and move.from == :imbalance))
-  if reaches_uncross_without_a_call(unguarded) {
+  // If a halt or a pre-open can lead to an imbalance period, the replay decides which periods may
+  // uncross.
+  has_proper_period = moves.any(move => move.from is :halt | :pre_open and move.to == :imbalance)
+  unguarded = moves.filter(move => not (has_proper_period and move.from == :imbalance))
+  if reaches_uncross_without_a_halt(unguarded) {
     expect Transitions.of(moves) fails :shortcut
   } else {
     expect Transitions.of(moves).moves == moves

@@ -2,6 +2,7 @@
 // messages and rules always give the same result.
 part proofs/replay
 
+import server/store
 import ./auction { BasisPoints, Collar, Price, Quantity, Shares, max_messages }
 import ./book { Book, Order }
 import ./phases { Phase, Transitions }
@@ -21,8 +22,12 @@ pub type Action =
 // `text` is the message as it was written, on that line of the session's file.
 pub data Message { line: Size, text: Text, action: Action }
 
-// Why a message was rejected and changed nothing.
-pub type Refusal = undeclared(Phase) | no_call | no_reference | duplicate_order | order_not_open
+// Why a message was rejected and changed nothing. `skips_halt` is an uncross with no halt or
+// pre-open since the symbol last traded continuously.
+pub type Refusal = undeclared(Phase) | skips_halt | no_reference | duplicate_order | order_not_open
+
+// Saved reports have this case under its first name.
+pub Refusal is store.Row { skips_halt as "no_call" }
 
 pub type Outcome = reference_set(Price) | moved | uncrossed(Verdict) | refused(Refusal)
 
@@ -77,8 +82,8 @@ pub fn replay(rules: Rules, messages: [Message]) -> Replayed uses nothing {
 type Market {
   phase: Phase = :pre_open,
 
-  // Whether it has been in continuous trading since its last call, which is a halt or a pre-open.
-  needs_call: Bool = false,
+  // Whether it has been in continuous trading since its last halt or pre-open.
+  needs_halt: Bool = false,
   reference: Price? = none,
   book: Book = Book(),
   continuous_volume: Shares = 0,
@@ -132,12 +137,12 @@ fn Market.enter(edit self, rules: Rules, phase: Phase, print: Print?) -> Outcome
   if not rules.transitions.allows(@phase, phase) { return :refused(:undeclared(phase)) }
   if phase != :uncross {
     @phase = phase
-    if phase != :imbalance { @needs_call = phase == :continuous }
+    if phase != :imbalance { @needs_halt = phase == :continuous }
     @trade_if_continuous()
     return :moved
   }
 
-  if @needs_call { return :refused(:no_call) }
+  if @needs_halt { return :refused(:skips_halt) }
   reference = @reference else return :refused(:no_reference)
   verdict = verdicts.judge(@book.depth(), Collar { reference, width: rules.collar }, print)
   @book.execute(verdict.chosen.volume())

@@ -239,7 +239,7 @@ fn run_from_mid_day(actions: [Action]) -> Replayed {
 test "a mid-day period can't end in an uncross, and its orders wait for continuous trading" {
   held = [buy("a", 101, 10), sell("b", 99, 10), go(:uncross), go(:uncross)]
   stuck = run_from_mid_day(held)
-  expect stuck.events[4..].all(event => event.outcome == :refused(:no_call))
+  expect stuck.events[4..].all(event => event.outcome == :refused(:skips_halt))
   expect stuck.rejected_lines() == [7, 8] and stuck.last_phase == :imbalance
   expect stuck.crosses().size == 1 and stuck.continuous_volume == 0
   expect run_from_mid_day(held + [go(:continuous)]).continuous_volume == 10

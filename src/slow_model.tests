@@ -47,7 +47,7 @@ pub fn Model.apply(edit self, action: Action) -> Outcome? {
       if not @moves.has(Move { from: @phase, to: phase }) { return :refused(:undeclared(phase)) }
       outcome = :moved
       if phase == :uncross {
-        if @would_skip_the_halt() { return :refused(:no_call) }
+        if @would_skip_the_halt() { return :refused(:skips_halt) }
         reference = @reference else return :refused(:no_reference)
         outcome = :uncrossed(@uncross(reference, print))
       }

@@ -38,7 +38,7 @@ pub fn rule_broken_by(event: Event) -> Literal? {
 
 table refusal_rule(refusal: Refusal) -> Literal {
   :undeclared(_)   => "Only declared transitions are allowed"
-  :no_call         => "Continuous trading needs a halt or a pre-open before an uncross"
+  :skips_halt      => "Continuous trading needs a halt or a pre-open before an uncross"
   :no_reference    => "An uncross needs a reference price"
   :duplicate_order => "Open orders have different ids"
   :order_not_open  => "Only an open order can be canceled"
@@ -56,7 +56,7 @@ table fault_rule(fault: Fault) -> Literal {
 fn refusal_detail(event: Event, refusal: Refusal) -> Text {
   match refusal {
     :undeclared(to) => "There's no transition from {event.from.title} to {to.title}."
-    :no_call =>
+    :skips_halt =>
       "This imbalance period interrupted continuous trading, with no halt or pre-open since."
     :no_reference => "No reference price has been set, so there's no collar."
     :duplicate_order => "An order with this id is still open."

@@ -51,7 +51,7 @@ spec fn has_halt_or_pre_open(events: [Event], from: Int, until: Int) -> Bool {
 // An uncross is rejected for skipping the halt only if the transitions have a path around it.
 spec fn skipping_the_halt_needs_a_path(transitions: Transitions, events: [Event]) -> Bool {
   if not has_path_around_the_halt(transitions) {
-    every event in events { event.outcome is not :refused(:no_call) }
+    every event in events { event.outcome is not :refused(:skips_halt) }
   }
 }
 
@@ -94,7 +94,7 @@ spec fn keeps_the_rules_so_far(rules: Rules, market: Market, events: [Event]) ->
 // A symbol needs a halt or a pre-open for as long as it hasn't had one since it last traded
 // continuously.
 spec fn tracks_the_halt(transitions: Transitions, market: Market, events: [Event]) -> Bool {
-  if market.needs_call {
+  if market.needs_halt {
     market.phase == :continuous
       or (market.phase == :imbalance and transitions.allows(:continuous, :imbalance))
   } else {
@@ -133,7 +133,7 @@ spec fn market_after(steps: [Step]) -> Market {
   if steps.size == 0 {
     Market {
       phase: :pre_open,
-      needs_call: false,
+      needs_halt: false,
       reference: none,
       book: Book(),
       continuous_volume: 0,
@@ -165,7 +165,7 @@ spec fn refusal_of(rules: Rules, market: Market, action: Action) -> Refusal? {
     :place(order) if market.book.is_open(order.id) => :duplicate_order
     :cancel(id, _) if not market.book.is_open(id) => :order_not_open
     :enter(phase, _) if not rules.transitions.allows(market.phase, phase) => :undeclared(phase)
-    :enter(:uncross, _) if market.needs_call => :no_call
+    :enter(:uncross, _) if market.needs_halt => :skips_halt
     :enter(:uncross, _) if market.reference is none => :no_reference
     else => none
   }
@@ -209,8 +209,8 @@ spec fn is_step(
       )
       and identical(after, Market { ..before, phase: :uncross, book: after.book })
     :enter(phase, _) => {
-      needs_call = phase == :continuous or (phase == :imbalance and before.needs_call)
-      outcome is some(:moved) and is_settled(Market { ..before, phase, needs_call }, after)
+      needs_halt = phase == :continuous or (phase == :imbalance and before.needs_halt)
+      outcome is some(:moved) and is_settled(Market { ..before, phase, needs_halt }, after)
     }
   }
 }
@@ -219,7 +219,7 @@ spec fn is_step(
 spec fn is_settled(before: Market, after: Market) -> Bool {
   if before.phase != :continuous { return identical(after, before) }
   after.phase == before.phase
-    and after.needs_call == before.needs_call
+    and after.needs_halt == before.needs_halt
     and after.reference == before.reference
     and book.is_traded(before.book, after.book, after.continuous_volume - before.continuous_volume)
 }
