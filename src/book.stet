@@ -197,8 +197,6 @@ fn Book.match_fronts(edit self) -> Shares {
   // The fronts no longer meet, so no price could have matched more.
   prove every price: Int {
     auction.volume_at((old self).open_interest(), price) <= volume
-  } by {
-    what_is_left_at(old self, self, volume, price)
   }
 
   volume
