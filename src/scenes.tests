@@ -68,10 +68,15 @@ pub fn review_count(client: TestClient) -> Int {
 
 // Waits until every symbol has been replayed, and returns the results page.
 pub fn finished_page(client: TestClient, path: Str) -> Text {
-  expect becomes_true(10m, () => not client.get(path).body.contains(">waiting<"))
-  reply = client.get(path)
-  expect reply.status() == 200
-  reply.body
+  var status = 0, page = ""
+  expect becomes_true(10m, () => {
+    reply = client.get(path)
+    (status, page) = (reply.status(), reply.body)
+    not page.contains(">waiting<")
+  })
+
+  expect status == 200
+  page
 }
 
 // Waits for a review, and returns the rows of its symbols and then those of its rejections.
@@ -82,12 +87,13 @@ pub fn results_at(client: TestClient, review: Str) -> List<Text> {
 fn results_in(page: Str) -> List<Text> { rows_in(page, "Symbols") + rows_in(page, "Rejections") }
 
 // Waits for a review, and returns all that it reports, without the links that name it. That's its
-// totals, its results and each symbol's timeline.
-pub fn report_at(client: TestClient, review: Str) -> List<Text> {
+// totals, its results and each symbol's timeline, or just the first `max_timelines` of those.
+pub fn report_at(client: TestClient, review: Str, max_timelines: Size? = none) -> List<Text> {
   page = finished_page(client, review)
   totals = (page.cut_text("</progress>").1 else panic("the page has totals")).cut('<').0
   var report = results_in(page) + [totals]
-  for row in rows_in(page, "Symbols") {
+  symbols = rows_in(page, "Symbols")
+  for row in symbols.first_items(max_timelines else symbols.size) {
     symbol = row.cut_text(" | ").0.percent_encode()
     report += rows_in(client.get("{review}/timeline?symbol={symbol}").body, "Timeline")
   }

@@ -1,5 +1,5 @@
 // A review gets its whole report, and always the same one, whatever happens on the way.
-import server/scenarios { becomes_true, kill, power_loss, set_disk_fault, start, wait }
+import server/scenarios { TestClient, becomes_true, kill, power_loss, set_disk_fault, start, wait }
 import ./scenes { report_at, review_count, session_of, sign_up, submit, upload, with_server }
 
 fn traded_session(symbol_count: Int) -> Text {
@@ -19,15 +19,20 @@ test "every symbol is replayed in the background" with scenarios {
   })
 }
 
+// This reads only the timeline of the symbol that trades, since a shorter run is tried in more
+// orders.
+fn upload_and_read(client: TestClient) -> List<Text> {
+  report_at(client, submit(client, traded_session(3)), max_timelines: 1)
+}
+
 test "uploads that are replayed at the same time, in any order, get the same report"
     with scenarios {
   set_time_limit(5m)
   with_server(() => {
     (ann, bo, cy) = (sign_up("ann"), sign_up("bo"), sign_up("cy"))
-    expected = report_at(ann, submit(ann, traded_session(3)))
-    reports = simulate(only: [], () => {
-      tasks.map([bo, bo, cy], client => report_at(client, submit(client, traded_session(3))))
-    })
+    expected = upload_and_read(ann)
+    reports =
+      simulate(only: [], () => { tasks.map([bo, bo, cy], client => upload_and_read(client)) })
 
     expect reports.all(report => report == expected)
     expect review_count(bo) == 1
